@@ -1,6 +1,7 @@
 // The things that the coordinator records.
 pub module
 
+import time { Date }
 import unicode
 
 // One line that's safe to print.
@@ -12,3 +13,33 @@ fn is_label(text: Str) -> Bool {
 
 // A laboratory's name.
 pub type Lab = Label
+
+// An entry's position in the ledger, counting from 1.
+pub type EntryNumber = Int
+
+// A decimal number, kept exactly as the laboratory wrote it. Within this range, no square or weight
+// in the drift fit can overflow.
+pub type Number = distinct Text
+  where it.to_float() is some(number) and number.abs() <= 1e30,
+    "has to be a number from -1e30 to 1e30, such as 0.25 or 2.5e-7"
+
+pub fn Number.float(self) -> F64 { Text(self).to_float() else panic("a Number is a number") }
+
+// The days on which measurements were made.
+pub type Dates = List<Date> where it.size > 0, "needs at least one date"
+
+pub data Start { artefact: Label, unit: Label, pilot: Lab, date: Date }
+
+// A shipment to `lab`, or a receipt at it.
+pub data Movement { lab: Lab, date: Date }
+
+// A laboratory's result: the mean of its measurements on `dates`, with its standard uncertainty.
+pub data Measurement { lab: Lab, dates: Dates, value: Number, uncertainty: Number }
+  where is_resolved(value, uncertainty),
+    "the uncertainty has to be at least 1e-30, and at least 1e-13 of the value"
+
+// Scores are computed in floats of about 16 digits. With a smaller uncertainty, their rounding
+// would show in the score.
+pub fn is_resolved(value: Number, uncertainty: Number) -> Bool {
+  uncertainty.float() >= 1e-30 and uncertainty.float() >= 1e-13 * value.float().abs()
+}

@@ -1,4 +1,13 @@
 // Values that the tests in this folder share.
 import time { Date }
+import ./facts { Lab, Measurement, Number, Start }
 
 pub fn march(day: Int) -> Date { Date.of(2026, 3, day) else panic("March has no day {day}") }
+
+pub fn start_at_npl() -> Start {
+  Start { artefact: "R-17", unit: "ohm", pilot: "NPL", date: march(2) }
+}
+
+pub fn measured(lab: Lab, days: [Int], value: Str = "100.2") -> Measurement {
+  Measurement { lab, dates: days.map(march), value: Number(value), uncertainty: Number("0.1") }
+}

@@ -1,0 +1,78 @@
+// The state of a comparison: the artefact's route, and the results that stand.
+pub module
+
+import time { Date }
+import ./facts { EntryNumber, Label, Lab, Measurement, Movement, Start }
+import ./route { Route }
+
+// A result, with the entry that first recorded it.
+pub data Reported { entry: EntryNumber, measurement: Measurement }
+
+pub type Comparison {
+  pub readonly artefact: Label,
+  pub readonly unit: Label,
+  pub readonly route: Route,
+  pub readonly results: List<Reported> = [],
+}
+  // Every result is for dates when its laboratory held the artefact.
+  claim every reported in @results {
+    every day in reported.measurement.dates { @route.held(reported.measurement.lab, day) }
+  }
+
+pub data NotHeld { lab: Lab, day: Date, holder: Lab? }
+
+pub NotHeld is Shown {
+  fn text(self) -> Text {
+    reason = if @holder is some(holder) { "it was at {holder}" } else { "no laboratory had it" }
+    "{@lab} didn't hold the artefact on {@day}, when {reason}"
+  }
+}
+
+pub data MeasuredLater { entry: EntryNumber, lab: Lab, day: Date }
+
+pub MeasuredLater is Shown {
+  fn text(self) -> Text {
+    "entry {@entry} says that {@lab} measured the artefact later than that, on {@day}"
+  }
+}
+
+pub fn Comparison.new(start: Start) -> Comparison {
+  Comparison {
+    artefact: start.artefact,
+    unit: start.unit,
+    route: Route.new(start.pilot, start.date),
+  }
+}
+
+pub fn Comparison.ship(edit self, shipment: Movement) {
+  claim @results == old @results
+  claim if fails { self == old self }
+
+  for reported in @results {
+    if reported.measurement.dates.first_where(day => day > shipment.date) is some(day) {
+      fail MeasuredLater { entry: reported.entry, lab: reported.measurement.lab, day }
+    }
+  }
+
+  @route.ship(shipment.lab, shipment.date)
+}
+
+pub fn Comparison.receive(edit self, receipt: Movement) {
+  claim @results == old @results
+  claim if fails { self == old self }
+
+  @route.receive(receipt.lab, receipt.date)
+}
+
+pub fn Comparison.accept(edit self, entry: EntryNumber, measurement: Measurement) {
+  claim succeeds == every day in measurement.dates { (old @route).held(measurement.lab, day) }
+  claim if succeeds { @results == old @results + [Reported { entry, measurement }] }
+  claim if fails { self == old self }
+
+  for day in measurement.dates {
+    holder = @route.holder(day)
+    if holder != measurement.lab { fail NotHeld { lab: measurement.lab, day, holder } }
+  }
+
+  @results.push(Reported { entry, measurement })
+}

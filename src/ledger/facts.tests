@@ -1,0 +1,17 @@
+test "a label is one visible line" {
+  expect Label.of(each("PTB", "TÜBİTAK UME", "µΩ/Ω")) is not none
+  expect Label.of(each("", " ", "a\nb", "a\tb", "\u{1b}[2J", "\u{202e}BTP")) is none
+}
+
+test "a number is finite, and keeps its spelling" {
+  expect Number.of(each("", "abc", "1,5", " 1", "NaN", "inf", "1e31", "-1e31", "1e999")) is none
+  expect "{Number("-2.50e-7")}" == "-2.50e-7"
+  expect Number("-2.50e-7").float() == -0.00000025
+}
+
+test "an uncertainty is positive, and large enough to compute with" {
+  expect not is_resolved(Number("0"), Number(each("0", "-0.1", "1e-31", "1e-999")))
+  expect not is_resolved(Number(each("1000", "-1000")), Number("9e-11"))
+  expect is_resolved(Number("1000"), Number("2e-10"))
+  expect is_resolved(Number("0"), Number("1e-30"))
+}
