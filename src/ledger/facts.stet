@@ -43,3 +43,15 @@ pub data Measurement { lab: Lab, dates: Dates, value: Number, uncertainty: Numbe
 pub fn is_resolved(value: Number, uncertainty: Number) -> Bool {
   uncertainty.float() >= 1e-30 and uncertainty.float() >= 1e-13 * value.float().abs()
 }
+
+pub type Fact = start(Start) | shipment(Movement) | receipt(Movement) | result(Measurement)
+
+pub fn Fact.dates(self) -> List<Date> {
+  match self {
+    :start(start) => [start.date]
+    :shipment(movement) | :receipt(movement) => [movement.date]
+    :result(measurement) => measurement.dates
+  }
+}
+
+pub data Entry { number: EntryNumber, recorded_at: Moment, fact: Fact }
