@@ -46,6 +46,15 @@ pub fn is_resolved(value: Number, uncertainty: Number) -> Bool {
 
 pub type Fact = start(Start) | shipment(Movement) | receipt(Movement) | result(Measurement)
 
+pub fn Fact.kind(self) -> Str {
+  match self {
+    :start(_) => "start"
+    :shipment(_) => "shipment"
+    :receipt(_) => "receipt"
+    :result(_) => "result"
+  }
+}
+
 pub fn Fact.dates(self) -> List<Date> {
   match self {
     :start(start) => [start.date]
@@ -54,4 +63,9 @@ pub fn Fact.dates(self) -> List<Date> {
   }
 }
 
-pub data Entry { number: EntryNumber, recorded_at: Moment, fact: Fact }
+// Puts `fact` in place of what an earlier entry recorded, or withdraws that if there's no `fact`.
+pub data Correction { entry: EntryNumber, reason: Label, fact: Fact? }
+
+pub type Change = record(Fact) | correct(Correction)
+
+pub data Entry { number: EntryNumber, recorded_at: Moment, change: Change }

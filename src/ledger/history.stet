@@ -4,11 +4,15 @@ pub module
 
 import time { Date }
 import ./comparison { Comparison }
-import ./facts { Entry, EntryNumber, Fact }
+import ./facts { Correction, Entry, EntryNumber, Fact, Lab }
+
+// The facts as corrected, without those that were withdrawn, in the order first recorded.
+type Standing = Map<EntryNumber, Fact>
 
 pub type History {
   pub readonly entries: List<Entry> = [],
   pub readonly comparison: Comparison? = none,
+  standing: Standing = Map(),
 }
   claim every at, entry in @entries { entry.number == at + 1 }
 
@@ -21,6 +25,11 @@ pub type Refusal =
   | not_started
   | already_started
   | already_recorded(EntryNumber)
+  | no_such_entry(EntryNumber)
+  | is_correction(entry: EntryNumber, original: EntryNumber)
+  | withdrawn(EntryNumber)
+  | other_kind(entry: EntryNumber, kind: Text)
+  | would_break(entry: EntryNumber, reason: Text)
 
 pub Refusal is Shown {
   fn text(self) -> Text {
@@ -30,6 +39,12 @@ pub Refusal is Shown {
       :not_started => "the comparison hasn't been started"
       :already_started => "the comparison has already been started"
       :already_recorded(number) => "entry {number} already says that"
+      :no_such_entry(number) => "there's no entry {number}"
+      :is_correction(number, original) =>
+        "entry {number} is itself a correction, so name the original, entry {original}"
+      :withdrawn(number) => "entry {number} has been withdrawn"
+      :other_kind(number, kind) => "entry {number} is a {kind}, and has to stay one"
+      :would_break(number, reason) => "entry {number} would then be wrong: {reason}"
     }
   }
 }
@@ -43,15 +58,78 @@ pub fn History.append(edit self, entry: Entry) {
   claim if fails { identical(self, old self) }
 
   if entry.number != @next_number() { fail Refusal.out_of_sequence(@next_number()) }
-  check_has_happened(entry.fact, entry.recorded_at)
-
-  // A command may be run again after a crash, and a result that counted twice would bias the fit.
-  if entry.fact is :result(_) and @entries.first_where(had => had.fact == entry.fact) is some(had) {
-    fail Refusal.already_recorded(had.number)
+  match entry.change {
+    :record(fact) => {
+      @check_is_new(fact)
+      check_has_happened(fact, entry.recorded_at)
+      apply(edit @comparison, entry.number, fact)
+      @standing[entry.number] = fact
+    }
+    :correct(correction) => {
+      standing = @standing_after(correction)
+      if correction.fact is some(fact) { check_has_happened(fact, entry.recorded_at) }
+      @comparison = rebuild(standing)
+      @standing = standing
+    }
   }
 
-  apply(edit @comparison, entry.number, entry.fact)
   @entries.push(entry)
+}
+
+// A command may be run again after a crash, and a result that counted twice would bias the fit. The
+// route refuses a repeated movement by itself.
+fn History.check_is_new(self, fact: Fact) {
+  if fact is not :result(_) { return }
+  for number, known in @standing {
+    if known == fact { fail Refusal.already_recorded(number) }
+  }
+}
+
+fn History.standing_after(self, correction: Correction) -> Standing {
+  number = correction.entry
+  if not (1 <= number <= @entries.size) { fail Refusal.no_such_entry(number) }
+  if @entries[number - 1].change is :correct(earlier) {
+    fail Refusal.is_correction(number, earlier.entry)
+  }
+
+  was = @standing.get(number) else fail Refusal.withdrawn(number)
+  var standing = copy @standing
+  fact = correction.fact else {
+    standing.retain((other, _) => other != number)
+    return standing
+  }
+
+  if fact.kind() != was.kind() { fail Refusal.other_kind(number, was.kind()) }
+  if fact == was { fail Refusal.already_recorded(number) }
+  @check_is_new(fact)
+  standing[number] = fact
+  if fact is :shipment(shipment) { redirect_receipt(edit standing, number, shipment.lab) }
+  standing
+}
+
+// A shipment and its receipt have to name the same laboratory, so neither name could be corrected
+// alone. The receipt follows the shipment.
+fn redirect_receipt(edit standing: Standing, shipment: EntryNumber, lab: Lab) {
+  for number, edit fact in standing {
+    if number > shipment and edit fact is :receipt(receipt) {
+      receipt.lab = lab
+      return
+    }
+  }
+}
+
+// The whole route is laid first, since a corrected result may belong to a stay that was recorded
+// after it.
+fn rebuild(standing: Standing) -> Comparison? {
+  var state: Comparison? = none
+  for takes_results in [false, true] {
+    for number, fact in standing {
+      if (fact is :result(_)) != takes_results { continue }
+      apply(edit state, number, fact) catch e { fail Refusal.would_break(number, "{e}") }
+    }
+  }
+
+  state
 }
 
 // The earliest time zone begins each day this long before UTC does.

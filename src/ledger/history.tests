@@ -1,9 +1,19 @@
-import ./facts { Movement }
+import ./facts { Change, Movement, Start }
 import ./samples { march, measured, start_at_npl }
 
 fn History.record(edit self, fact: Fact, at: Moment = march(31).start_of_day()) {
-  @append(Entry { number: @next_number(), recorded_at: at, fact })
+  @append(Entry { number: @next_number(), recorded_at: at, change: :record(fact) })
 }
+
+fn History.correct(edit self, entry: EntryNumber, fact: Fact?) {
+  change = Change.correct(Correction { entry, reason: "a slip", fact })
+  @append(Entry { number: @next_number(), recorded_at: march(31).start_of_day(), change })
+}
+
+fn History.state(self) -> Comparison { @comparison else panic("it was started") }
+
+fn shipment(lab: Lab, day: Int) -> Fact { :shipment(Movement { lab, date: march(day) }) }
+fn receipt(lab: Lab, day: Int) -> Fact { :receipt(Movement { lab, date: march(day) }) }
 
 fn started() -> History {
   var history = History.new()
@@ -21,11 +31,11 @@ test "a comparison is started first, and once" {
 
 test "an entry can't be skipped or repeated" {
   var history = started()
-  fact = Fact.shipment(Movement { lab: "PTB", date: march(5) })
+  change = Change.record(shipment("PTB", 5))
   expect history.append(Entry {
     number: each(1, 3),
     recorded_at: march(9).start_of_day(),
-    fact,
+    change,
   }) fails Refusal.out_of_sequence(2)
 }
 
@@ -42,4 +52,72 @@ test "a result isn't recorded twice" {
   history.record(:result(measured("NPL", [2])))
   expect history.record(:result(measured("NPL", [2]))) fails Refusal.already_recorded(2)
   history.record(:result(measured("NPL", [2], "100.3")))
+}
+
+fn round_trip() -> History {
+  var history = started()
+  history.record(:result(measured("NPL", [3])))      // Entry 2
+  history.record(shipment("PTB", 5))                 // Entry 3
+  history.record(receipt("PTB", 8))                  // Entry 4
+  history.record(:result(measured("PTB", [9, 11])))  // Entry 5
+  history.record(shipment("NPL", 12))                // Entry 6
+  history.record(receipt("NPL", 14))                 // Entry 7
+  history
+}
+
+test "a correction is a new entry, and the latest one stands" {
+  var history = round_trip()
+  history.correct(5, :result(measured("PTB", [9], "100.5")))
+  history.correct(5, :result(measured("PTB", [10], "100.6")))
+  expect history.entries.size == 9 and history.entries[..7] == round_trip().entries
+  expect history.state().results.map(reported => (reported.entry, reported.measurement))
+    == [(2, measured("NPL", [3])), (5, measured("PTB", [10], "100.6"))]
+}
+
+test "a result can be moved to a stay that was recorded after it" {
+  var history = round_trip()
+  history.correct(2, :result(measured("NPL", [15])))
+  expect history.state().results[0].measurement.dates == [march(15)]
+}
+
+test "a correction can't strand a result or make trips overlap" {
+  var history = round_trip()
+  expect history.correct(4, receipt("PTB", 10)) fails Refusal.would_break(5, _)
+  expect history.correct(6, shipment("NPL", 10)) fails Refusal.would_break(5, _)
+  expect history.correct(3, shipment("LNE", 5)) fails Refusal.would_break(5, _)
+  expect history.correct(4, receipt("PTB", 13)) fails Refusal.would_break(6, _)
+  expect history.correct(1, :start(Start {
+    ..start_at_npl(),
+    date: march(4),
+  })) fails Refusal.would_break(2, _)
+
+  expect history.correct(each(1, 3, 4, 6), none) fails Refusal.would_break(_, _)
+}
+
+test "a receipt follows its shipment to a corrected destination" {
+  var history = round_trip()
+  history.correct(5, none)
+  history.correct(3, shipment("LNE", 5))
+  expect history.state().route.holder(march(9)) == "LNE"
+  expect history.state().route.holder(march(14)) == "NPL"
+}
+
+test "movements can be withdrawn from the end, and recorded afresh" {
+  var history = round_trip()
+  history.correct(7, none)
+  history.correct(6, none)
+  history.record(shipment("LNE", 13))
+  expect history.state().route.whereabouts() == :on_way("LNE", march(13))
+}
+
+test "a correction names a standing entry of its own kind, and changes it" {
+  var history = round_trip()
+  expect history.correct(each(Int.min_value(), 0, 8), none) fails Refusal.no_such_entry(_)
+  expect history.correct(3, receipt("PTB", 5)) fails Refusal.other_kind(3, "shipment")
+  expect history.correct(3, shipment("PTB", 5)) fails Refusal.already_recorded(3)
+  expect history.correct(5, :result(measured("NPL", [3]))) fails Refusal.already_recorded(2)
+  history.correct(5, none)
+  expect history.correct(5, none) fails Refusal.withdrawn(5)
+  expect history.correct(8, none) fails Refusal.is_correction(8, 5)
+  history.record(:result(measured("PTB", [9, 11])))
 }
