@@ -1,6 +1,7 @@
 // The things that the coordinator records.
 pub module
 
+import json { Json }
 import time { Date }
 import unicode
 
@@ -69,3 +70,6 @@ pub data Correction { entry: EntryNumber, reason: Label, fact: Fact? }
 pub type Change = record(Fact) | correct(Correction)
 
 pub data Entry { number: EntryNumber, recorded_at: Moment, change: Change }
+
+// An entry is saved as JSON, so that it can still be read without this program.
+pub Entry is Json { is_saved = true }

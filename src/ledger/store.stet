@@ -1,0 +1,123 @@
+// Keeps a history in a folder, as a write-ahead log with one record for each entry. The log is the
+// data, so it's never checkpointed, and every command replays all of it.
+pub module
+
+import error
+import io
+import json
+import tasks
+import server/wal
+import ./facts { Change, Entry }
+import ./history { History }
+
+const log_name = "entries"
+
+// The ledger's rules don't allow the change, and nothing was recorded.
+pub data Refused { reason: Text }
+
+pub type Trouble =
+  | no_ledger
+  | bad_entry(number: Int, reason: Text)
+  | unconfirmed(number: Int)
+  | disk(reason: Text)
+
+pub Trouble is Shown {
+  fn text(self) -> Text {
+    match self {
+      :no_ledger => "there's no ledger in that folder"
+      :bad_entry(number, reason) => "entry {number} can't be replayed: {reason}"
+      :unconfirmed(number) =>
+        "the disk didn't confirm entry {number}, so run `audit` to see whether it was recorded"
+      :disk(reason) => reason
+    }
+  }
+}
+
+// Replays the ledger without changing any file.
+pub fn load(folder: Path) -> History {
+  claim never uses files except [files.read, take_turn]
+
+  _turn = take_turn(folder, is_reader: true)
+  if not has_log(folder) { fail Trouble.no_ledger }
+  var replay = Replay {}
+  wal.read(folder, log_name, record => replay.add(record)) catch e { fail replay.trouble(e) }
+  replay.history
+}
+
+// Records the change as the next entry, and returns that once it's safe on disk.
+pub fn append(folder: Path, change: Change) -> Entry {
+  // Only an entry that the rules have accepted is written.
+  claim before save(saved) { last History.append(_, saved) returned _ }
+  claim if succeeds { save(result) returned _ and result.change == change }
+
+  is_start = change is :record(:start(_))
+  if is_start {
+    io.make_folders(folder) catch e { fail Trouble.disk("{e}") }
+  }
+
+  _turn = take_turn(folder, is_reader: false)
+  if not is_start and not has_log(folder) { fail Trouble.no_ledger }
+
+  // A `BlockingLog` would be simpler, but it's never closed. Closing notes the log's length, and
+  // without that a ledger that had lost its last entries would look whole.
+  var replay = Replay {}
+  var log = wal.open_existing(folder, log_name, record => replay.add(record)) catch e {
+    fail replay.trouble(e)
+  }
+
+  log.disable_checkpoints()
+  entry = Entry { number: replay.history.next_number(), recorded_at: Clock.now(), change }
+  with wal.Wal = edit log {
+    tasks.cancel_when(
+      () => {
+        replay.history.append(entry) catch e { fail Refused { reason: "{e}" } }
+        save(entry)
+      },
+      () => wal.run_writer(_ => false, _ => false),
+    )
+  }
+
+  entry
+}
+
+fn save(entry: Entry) {
+  claim if succeeds {
+    any wal.write(_) returned record { wal.wait_synced(record) returned true }
+  }
+
+  record = wal.write(json.encode(entry)) catch e {
+    fail Trouble.disk("the entry couldn't be written: {e}")
+  }
+
+  if not wal.wait_synced(record) { fail Trouble.unconfirmed(entry.number) }
+}
+
+// The log's own lock would turn a second writer away, and doesn't keep readers from seeing an entry
+// that's not yet synced. This one makes them wait.
+fn take_turn(folder: Path, is_reader: Bool) -> io.Lock {
+  io.lock("{folder}/", shared: is_reader) catch e {
+    fail if e.reason is :missing { Trouble.no_ledger } else { Trouble.disk("{e}") }
+  }
+}
+
+fn has_log(folder: Path) -> Bool {
+  names = io.list_names(folder) catch e { fail Trouble.disk("{e}") }
+  names.any(name => name.starts_with("{log_name}."))
+}
+
+// The log only learns that a record was refused, so this keeps the reason.
+type Replay { history: History = History.new(), refusal: Text? = none }
+
+fn Replay.add(edit self, record: [u8]) -> Bool {
+  @history.append(json.decode_strict<Entry>(record)) catch e {
+    @refusal = "{e}"
+    return false
+  }
+
+  true
+}
+
+fn Replay.trouble(self, failure: error.Error) -> Trouble {
+  reason = @refusal else return :disk(failure.operator_message())
+  :bad_entry(@history.next_number(), reason)
+}

@@ -1,0 +1,44 @@
+import system { FakeDisk }
+import ./facts { Movement }
+import ./samples { march, measured, start_at_npl }
+
+with Fs, Disk, FileInfo, FileControl = FakeDisk.new()
+
+fn start() -> Entry { append("book", :record(:start(start_at_npl()))) }
+
+test "replay gives the entries that were appended" {
+  first = start()
+  second = append("book", :record(:result(measured("NPL", [2, 3], "100.20"))))
+  expect load("book").entries == [first, second]
+}
+
+test "a refused change leaves no entry" {
+  first = start()
+  expect append("book", :record(:receipt(Movement { lab: "PTB", date: march(3) }))) fails Refused {
+    reason: "the artefact is at NPL, and hasn't been shipped",
+  }
+
+  expect load("book").entries == [first]
+}
+
+test "only a start makes a ledger" {
+  if each(false, true) { io.make_folders("book") }
+  expect append("book", :record(:result(measured("NPL", [2])))) fails Trouble.no_ledger
+  expect load("book") fails Trouble.no_ledger
+}
+
+test "every entry reads back as it was written" (entry: Entry) {
+  expect json.decode_strict<Entry>(json.encode(entry)) == entry
+}
+
+test "replay refuses an entry that breaks the rules, even if its checksum is right" {
+  first = start()
+  forged = Entry { ..first, number: 2, change: :record(:result(measured("PTB", [3]))) }
+  var log = wal.open_blocking("book", log_name, _ => true)
+  log.append(json.encode(forged))
+  wal.ended(log)
+  expect load("book") fails Trouble.bad_entry(
+    2,
+    "PTB didn't hold the artefact on 2026-03-03, when it was at NPL",
+  )
+}
