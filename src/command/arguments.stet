@@ -1,0 +1,101 @@
+// The command line. The comments on its fields and cases are the text of --help.
+pub module
+
+import cli
+import time { Date }
+import unicode
+import ledger/facts { Dates, EntryNumber, Fact, Lab, Label, Measurement, Movement, Number, Start }
+
+// Records an artefact's trips between laboratories, and scores their results against its drift.
+pub data Arguments {
+  ledger: cli.File,  // the ledger's folder
+  command: Command,
+}
+
+pub Arguments is cli.Cli { ledger as "LEDGER", command as "COMMAND" }
+
+pub type Command =
+  | start(Starting)  // begin a comparison, with the artefact at the pilot
+  | ship(lab: Label, Moving)  // record that it was shipped to a laboratory
+  | receive(lab: Label, Moving)  // record that it arrived there
+  | result(lab: Label, Measuring)  // record a participant's result, or a repeat by the pilot
+  | correct(entry: EntryNumber, Correcting)  // put a new entry in place of an earlier one
+  | withdraw(entry: EntryNumber, Withdrawing)  // strike out an earlier entry
+  | audit  // replay the ledger, and print every entry
+
+pub type Replacement =
+  | start(Starting)                // correct the start
+  | ship(lab: Label, Moving)       // correct a shipment
+  | receive(lab: Label, Moving)    // correct a receipt
+  | result(lab: Label, Measuring)  // correct a result
+
+pub data Starting {
+  artefact: Label,  // what travels
+  unit: Label,      // the unit of every value and uncertainty
+  pilot: Label,     // the laboratory that follows the drift
+  on: Date,         // the first day that the pilot holds it
+}
+
+pub data Moving {
+  on: Date,  // the day, as in 2026-03-31
+}
+
+pub data Measuring {
+  on: Dates,            // a day of measurement (give one for each)
+  value: Number,        // the mean of the measurements
+  uncertainty: Number,  // its standard uncertainty (k = 1)
+}
+  where facts.is_resolved(value, uncertainty),
+    "--uncertainty has to be at least 1e-30, and at least 1e-13 of the value"
+
+pub data Correcting {
+  reason: Label,  // why the entry was wrong
+  replacement: Replacement,
+}
+
+pub data Withdrawing {
+  reason: Label,  // why the entry was wrong
+}
+
+pub Starting is cli.Cli {
+  artefact as "--artefact NAME", unit as "--unit UNIT", pilot as "--pilot LAB", on as "--on DATE"
+}
+
+pub Moving is cli.Cli { on as "--on DATE" }
+
+pub Measuring is cli.Cli {
+  on as "--on DATE", value as "--value NUMBER", uncertainty as "--uncertainty NUMBER"
+}
+
+pub Correcting is cli.Cli { replacement as "COMMAND" }
+pub Withdrawing is cli.Cli
+
+// A name has one spelling in the ledger, or a repeat by "npl" wouldn't count as one by the pilot
+// "NPL".
+internal fn lab_named(typed: Label) -> Lab { unicode.upper(unicode.name_key(typed)) }
+
+internal fn Starting.fact(self) -> Fact {
+  :start(Start { artefact: @artefact, unit: @unit, pilot: lab_named(@pilot), date: @on })
+}
+
+internal fn Moving.movement(self, lab: Label) -> Movement {
+  Movement { lab: lab_named(lab), date: @on }
+}
+
+internal fn Measuring.fact(self, lab: Label) -> Fact {
+  :result(Measurement {
+    lab: lab_named(lab),
+    dates: @on.sorted(),
+    value: @value,
+    uncertainty: @uncertainty,
+  })
+}
+
+internal fn Replacement.fact(self) -> Fact {
+  match self {
+    :start(starting) => starting.fact()
+    :ship(lab, moving) => :shipment(moving.movement(lab))
+    :receive(lab, moving) => :receipt(moving.movement(lab))
+    :result(lab, measuring) => measuring.fact(lab)
+  }
+}
