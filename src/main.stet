@@ -4,6 +4,7 @@ import io
 import system
 import command/arguments { Arguments }
 import command/commands
+import ledger/history
 import ledger/store
 
 // A wrong command line exits with 2.
@@ -26,6 +27,7 @@ fn main() -> u8 {
   output = commands.run(given.ledger.path(), given.command) catch e {
     return match e {
       store.Refused(refusal) => report(refused, refusal.reason)
+      history.Refusal(refusal) => report(refused, "{refusal}")
       store.Trouble(trouble) => report(ledger_trouble, "{trouble}")
     }
   }

@@ -85,3 +85,24 @@ test "a missing ledger exits with 3" with scenarios {
     expect run("ship PTB --on 2020-03-05") == failure(3, "there's no ledger in that folder")
   })
 }
+
+test "the status shows what stands, now or as of an earlier entry" with scenarios {
+  after([start, "result NPL --on 2020-03-03 --value 100.20 --uncertainty 0.1"], () => {
+    first = output_of("status")
+    _ = output_of("ship PTB --on 2020-03-05")
+    _ = output_of("correct 2 --reason typo result NPL --on 2020-03-04 --value 9 --uncertainty 0.2")
+    expect output_of("status") == """
+      R-17, piloted by NPL, as of entry 4. Unit: ohm.
+      The artefact has been on its way to PTB since 2020-03-05.
+
+      from  to   shipped     received
+      NPL   PTB  2020-03-05  not yet
+
+      entry  lab  value    u  dates
+          2  NPL      9  0.2  2020-03-04
+
+      """
+    expect output_of("status --as-of 2") == first
+    expect run("status --as-of 5") == failure(1, "there's no entry 5")
+  })
+}

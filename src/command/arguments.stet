@@ -21,6 +21,7 @@ pub type Command =
   | result(lab: Label, Measuring)  // record a participant's result, or a repeat by the pilot
   | correct(entry: EntryNumber, Correcting)  // put a new entry in place of an earlier one
   | withdraw(entry: EntryNumber, Withdrawing)  // strike out an earlier entry
+  | status(Viewing)  // show the trips and the results that stand
   | audit  // replay the ledger, and print every entry
 
 pub type Replacement =
@@ -57,6 +58,10 @@ pub data Withdrawing {
   reason: Label,  // why the entry was wrong
 }
 
+pub data Viewing {
+  as_of: EntryNumber?,  // leave out the entries after this one
+}
+
 pub Starting is cli.Cli {
   artefact as "--artefact NAME", unit as "--unit UNIT", pilot as "--pilot LAB", on as "--on DATE"
 }
@@ -69,6 +74,7 @@ pub Measuring is cli.Cli {
 
 pub Correcting is cli.Cli { replacement as "COMMAND" }
 pub Withdrawing is cli.Cli
+pub Viewing is cli.Cli { as_of as "--as-of ENTRY" }
 
 // A name has one spelling in the ledger, or a repeat by "npl" wouldn't count as one by the pilot
 // "NPL".

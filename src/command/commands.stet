@@ -1,10 +1,13 @@
 // Carries out a command, and returns what it prints.
 pub module
 
+import ledger/comparison { Comparison }
 import ledger/facts { Change, Correction }
+import ledger/history { Refusal }
 import ledger/store
-import ./arguments { Command }
+import ./arguments { Command, Viewing }
 import ./entry_text
+import ./status_text
 
 pub fn run(folder: Path, command: Command) -> Text {
   match command {
@@ -18,10 +21,19 @@ pub fn run(folder: Path, command: Command) -> Text {
     }
     :withdraw(entry, withdrawing) =>
       record(folder, :correct(Correction { entry, reason: withdrawing.reason, fact: none }))
+    :status(viewing) => view(folder, viewing, comparison => status_text.status(comparison))
     :audit => entry_text.audit(store.load(folder))
   }
 }
 
 fn record(folder: Path, change: Change) -> Text {
   entry_text.confirmation(store.append(folder, change))
+}
+
+// Every view names the entry that it's as of, so that an auditor can make it again later.
+fn view<E>(folder: Path, viewing: Viewing, show: fn(Comparison) -> Text fails E) -> Text {
+  var history = store.load(folder)
+  if viewing.as_of is some(last) { history = history.as_of(last) }
+  comparison = history.comparison else fail Refusal.not_started
+  status_text.heading(comparison, history.entries.size) + show(comparison)
 }

@@ -76,6 +76,19 @@ pub fn History.append(edit self, entry: Entry) {
   @entries.push(entry)
 }
 
+// Returns the history as it stood when entry `last` had just been recorded.
+pub fn History.as_of(self, last: EntryNumber) -> History {
+  claim if succeeds { result.entries == @entries[..last] }
+
+  if not (1 <= last <= @entries.size) { fail Refusal.no_such_entry(last) }
+  var earlier = History.new()
+  for entry in @entries[..last] {
+    earlier.append(entry) catch _ { panic("these entries were accepted before") }
+  }
+
+  earlier
+}
+
 // A command may be run again after a crash, and a result that counted twice would bias the fit. The
 // route refuses a repeated movement by itself.
 fn History.check_is_new(self, fact: Fact) {
