@@ -1,5 +1,7 @@
 // These tests run the real main on a simulated machine.
-import server/scenarios { CommandResult, run_command }
+import server/scenarios {
+  CommandResult, check_all_or_nothing, check_concurrent, read_file_bytes, run_command, write_file,
+}
 
 fn run(command: Str) -> CommandResult { run_command("book {command}") }
 
@@ -104,5 +106,48 @@ test "the status shows what stands, now or as of an earlier entry" with scenario
       """
     expect output_of("status --as-of 2") == first
     expect run("status --as-of 5") == failure(1, "there's no entry 5")
+  })
+}
+
+const repeat = "result NPL --on 2020-03-03 --value 100.2 --uncertainty 0.1"
+
+// Tries a kill, a power loss and a failing disk at each of the command's file operations.
+fn check_survives_failures(command: Str) {
+  // That file holds no entries. It's a lower bound on the log's length, which a crash leaves stale.
+  check_all_or_nothing(command, reads: ["book status"], ignored_files: ["book/entries.end"])
+}
+
+test "whatever fails, a ledger is started or it isn't" with scenarios {
+  after([], () => check_survives_failures("book {start}"))
+}
+
+// Each of these can follow `start` and `repeat`.
+table Writing | command: Str {
+  ship        | "book ship PTB --on 2020-03-05"
+  measure     | "book result NPL --on 2020-03-06 --value 100.3 --uncertainty 0.1"
+  withdraw    | "book withdraw 2 --reason noisy"
+}
+
+test "whatever fails, an entry is recorded once or not at all" with scenarios {
+  command = each(Writing.all).command
+  after([start, repeat], () => check_survives_failures(command))
+}
+
+test "two commands at once act as if one ran after the other" with scenarios {
+  first = each(Writing.all).command
+  second = each(Writing.ship.command, Writing.measure.command, "book status")
+  after([start, repeat], () => check_concurrent(first, second, reads: ["book status"]))
+}
+
+test "a damaged or shortened log is reported, and is left as it is" (position: u16, is_cut: Bool)
+    with scenarios {
+  after([start, repeat], () => {
+    var log = read_file_bytes("book/entries.0") else panic("the log was written")
+    at = Int(position) % (log.find_last('}') else panic("an entry is JSON"))
+    if is_cut { log.truncate(at) } else { log[at] ^= 1 }
+    write_file("book/entries.0", log)
+    expect run("audit").exit_code == 3
+    expect run("ship PTB --on 2020-03-05").exit_code == 3
+    expect read_file_bytes("book/entries.0") == log
   })
 }

@@ -17,6 +17,7 @@ pub data Refused { reason: Text }
 
 pub type Trouble =
   | no_ledger
+  | file_lost
   | bad_entry(number: Int, reason: Text)
   | unconfirmed(number: Int)
   | disk(reason: Text)
@@ -25,6 +26,7 @@ pub Trouble is Shown {
   fn text(self) -> Text {
     match self {
       :no_ledger => "there's no ledger in that folder"
+      :file_lost => "one of the ledger's files is missing"
       :bad_entry(number, reason) => "entry {number} can't be replayed: {reason}"
       :unconfirmed(number) =>
         "the disk didn't confirm entry {number}, so run `audit` to see whether it was recorded"
@@ -38,9 +40,14 @@ pub fn load(folder: Path) -> History {
   claim never uses files except [files.read, take_turn]
 
   _turn = take_turn(folder, is_reader: true)
-  if not has_log(folder) { fail Trouble.no_ledger }
   var replay = Replay {}
-  wal.read(folder, log_name, record => replay.add(record)) catch e { fail replay.trouble(e) }
+  wal.read(folder, log_name, record => replay.add(record)) catch e {
+    if e.cause is not :missing { fail replay.trouble(e) }
+    if has_file(folder, "{log_name}.end") { fail Trouble.file_lost }
+  }
+
+  // A start that was interrupted may have left an empty log, or part of one.
+  if replay.history.entries.is_empty() { fail Trouble.no_ledger }
   replay.history
 }
 
@@ -56,7 +63,7 @@ pub fn append(folder: Path, change: Change) -> Entry {
   }
 
   _turn = take_turn(folder, is_reader: false)
-  if not is_start and not has_log(folder) { fail Trouble.no_ledger }
+  if not is_start and not has_file(folder, "{log_name}.0") { fail Trouble.no_ledger }
 
   // A `BlockingLog` would be simpler, but it's never closed. Closing notes the log's length, and
   // without that a ledger that had lost its last entries would look whole.
@@ -100,9 +107,8 @@ fn take_turn(folder: Path, is_reader: Bool) -> io.Lock {
   }
 }
 
-fn has_log(folder: Path) -> Bool {
-  names = io.list_names(folder) catch e { fail Trouble.disk("{e}") }
-  names.any(name => name.starts_with("{log_name}."))
+fn has_file(folder: Path, name: Str) -> Bool {
+  io.exists("{folder}/{name}") catch e { fail Trouble.disk("{e}") }
 }
 
 // The log only learns that a record was refused, so this keeps the reason.

@@ -42,3 +42,18 @@ test "replay refuses an entry that breaks the rules, even if its checksum is rig
     "PTB didn't hold the artefact on 2026-03-03, when it was at NPL",
   )
 }
+
+test "a log that has lost a file isn't taken for an empty one" {
+  _ = start()
+  io.remove("book/{log_name}.0")
+  expect load("book") fails Trouble.file_lost
+  expect start() fails Trouble.disk(_)
+}
+
+test "the next write replaces a lost spare file, and keeps the entries" {
+  first = start()
+  io.remove("book/{log_name}.1")
+  expect load("book") fails Trouble.file_lost
+  expect start() fails Refused { .. }
+  expect load("book").entries == [first]
+}
