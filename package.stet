@@ -8,5 +8,8 @@ limits src/main.stet
 // The ledger's rules and its store, which know nothing of drift or of the command line.
 folder src/ledger trusted
 
+// The drift fit and the scores, which only compute.
+folder src/drift trusted
+
 // The coordinator's command.
 folder src/command trusted
