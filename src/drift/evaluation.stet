@@ -1,0 +1,82 @@
+// Fits the drift to the pilot's results, and scores everyone else's against it.
+pub module
+
+import time { Date }
+import ledger/comparison { Comparison, Reported }
+import ledger/facts { Measurement }
+import ./fit { Line, Point }
+import ./score { Score }
+
+pub data Scored { reported: Reported, day: F64, score: Score }
+
+// Days are counted from `began`.
+pub type Evaluation {
+  pub readonly began: Date,
+  pub readonly line: Line,
+  pub readonly repeats: List<Reported>,
+  pub readonly scored: List<Scored>,
+}
+
+pub data TooFewRepeats {}
+
+pub TooFewRepeats is Shown {
+  fn text(self) -> Text {
+    "a drift line needs results from the pilot on two different dates"
+  }
+}
+
+pub fn Evaluation.of(comparison: Comparison) -> Evaluation {
+  // The line comes from the pilot's results, and from no others.
+  claim if succeeds {
+    result.repeats
+        == comparison.results.filter(item => item.measurement.lab == comparison.route.pilot)
+      and identical(
+        Line.fit(result.repeats.map(item => point_of(item.measurement, result.began))),
+        some(result.line),
+      )
+  }
+
+  // Every other result is scored, once, and on its own day.
+  claim if succeeds {
+    result.scored.map(item => item.reported)
+      == comparison.results.filter(item => item.measurement.lab != comparison.route.pilot)
+  }
+
+  claim if succeeds {
+    every item in result.scored {
+      identical(
+        item.score,
+        Score.of(point_of(item.reported.measurement, result.began), result.line),
+      )
+    }
+  }
+
+  began = comparison.route.began
+  pilot = comparison.route.pilot
+  repeats = comparison.results.filter(reported => reported.measurement.lab == pilot)
+  others = comparison.results.filter(reported => reported.measurement.lab != pilot)
+  line = Line.fit(repeats.map(repeat => point_of(repeat.measurement, began)))
+    else fail TooFewRepeats {}
+  scored = others.map(reported => {
+    point = point_of(reported.measurement, began)
+    Scored { reported, day: point.day, score: Score.of(point, line) }
+  })
+
+  Evaluation { began, line, repeats, scored }
+}
+
+// A result is a mean over its dates, and a line's mean over some days is its value on their mean.
+pub fn point_of(measurement: Measurement, began: Date) -> Point {
+  total = measurement.dates.sum(date => time.days_between(began, date))
+  Point {
+    day: F64(total) / F64(measurement.dates.size),
+    value: measurement.value.float(),
+    uncertainty: measurement.uncertainty.float(),
+  }
+}
+
+// Whether the pilot's repeats are all on one side of the day.
+pub fn Evaluation.is_extrapolated(self, day: F64) -> Bool {
+  @repeats.all(repeat => point_of(repeat.measurement, @began).day < day)
+    or @repeats.all(repeat => point_of(repeat.measurement, @began).day > day)
+}
