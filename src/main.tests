@@ -18,7 +18,7 @@ fn failure(exit_code: Int, message: Str) -> CommandResult {
 const start = "start --artefact R-17 --unit ohm --pilot NPL --on 2020-03-02"
 
 // Runs a scene on a machine where these commands have been run.
-fn after(commands: [Str], scene: fn()) {
+fn after(commands: [Text], scene: fn()) {
   scenarios.run(main, autostart: false, () => {
     for command in commands { _ = output_of(command) }
     scene()
@@ -149,5 +149,61 @@ test "a damaged or shortened log is reported, and is left as it is" (position: u
     expect run("audit").exit_code == 3
     expect run("ship PTB --on 2020-03-05").exit_code == 3
     expect read_file_bytes("book/entries.0") == log
+  })
+}
+
+// The drift is 0.001 a day, and the pilot's repeats are on days 0 and 100.
+const circulation: List<Text> = [
+  start,
+  "result NPL --on 2020-03-02 --value 100.000 --uncertainty 0.004",
+  "ship PTB --on 2020-03-05",
+  "receive PTB --on 2020-03-08",
+  "result PTB --on 2020-04-20 --on 2020-04-22 --value 100.053 --uncertainty 0.001",
+  "ship NPL --on 2020-06-01",
+  "receive NPL --on 2020-06-03",
+  "result NPL --on 2020-06-10 --value 100.100 --uncertainty 0.004",
+  "ship LNE --on 2020-06-11",
+  "receive LNE --on 2020-06-12",
+  "result LNE --on 2020-07-30 --value 100.130 --uncertainty 0.003",
+]
+
+test "the drift and the scores match a calculation by hand" with scenarios {
+  after(circulation, () => {
+    expect output_of("drift") == """
+      R-17, piloted by NPL, as of entry 11. Unit: ohm.
+      The drift is fitted to 2 results from the pilot. Day 0 is 2020-03-02.
+        level    100.0500 (u = 0.0028) on day 50.00
+        slope    0.001000 (u = 0.000057) per day
+        scatter  unknown, with only two results
+
+      entry     day    value      u  residual
+          2    0.00  100.000  0.004    0.0000
+          8  100.00  100.100  0.004    0.0000
+
+      """
+
+    // In thousandths, U is 2 * sqrt(1 + 8) for PTB, and 2 * sqrt(9 + 8 + 32) for LNE.
+    expect output_of("scores") == """
+      R-17, piloted by NPL, as of entry 11. Unit: ohm.
+
+      entry  lab     day    value     drift  deviation  U(k=2)     En  verdict
+          5  PTB   50.00  100.053  100.0500     0.0030  0.0060   0.50  pass
+         11  LNE  150.00  100.130  100.1500    -0.0200  0.0140  -1.43  FAIL (extrapolated)
+
+      """
+  })
+}
+
+test "scores follow corrections, and earlier ones can be made again" with scenarios {
+  after(circulation, () => {
+    before = output_of("scores")
+    _ = output_of(
+      "correct 11 --reason typo result LNE --on 2020-07-30 --value 100.15 --uncertainty 0.003"
+    )
+    expect output_of("scores").contains("0.00  pass (extrapolated)")
+    _ = output_of("withdraw 8 --reason noisy")
+    expect run("scores")
+      == failure(1, "a drift line needs results from the pilot on two different dates")
+    expect output_of("scores --as-of 11") == before
   })
 }

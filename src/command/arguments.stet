@@ -22,6 +22,8 @@ pub type Command =
   | correct(entry: EntryNumber, Correcting)  // put a new entry in place of an earlier one
   | withdraw(entry: EntryNumber, Withdrawing)  // strike out an earlier entry
   | status(Viewing)  // show the trips and the results that stand
+  | drift(Viewing)  // fit a line to the pilot's results
+  | scores(Viewing)  // score every participant's result against that line
   | audit  // replay the ledger, and print every entry
 
 pub type Replacement =

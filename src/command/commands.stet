@@ -1,12 +1,14 @@
 // Carries out a command, and returns what it prints.
 pub module
 
+import drift/evaluation { Evaluation }
 import ledger/comparison { Comparison }
 import ledger/facts { Change, Correction }
 import ledger/history { Refusal }
 import ledger/store
 import ./arguments { Command, Viewing }
 import ./entry_text
+import ./score_text
 import ./status_text
 
 pub fn run(folder: Path, command: Command) -> Text {
@@ -22,6 +24,10 @@ pub fn run(folder: Path, command: Command) -> Text {
     :withdraw(entry, withdrawing) =>
       record(folder, :correct(Correction { entry, reason: withdrawing.reason, fact: none }))
     :status(viewing) => view(folder, viewing, comparison => status_text.status(comparison))
+    :drift(viewing) =>
+      view(folder, viewing, comparison => score_text.drift(Evaluation.of(comparison)))
+    :scores(viewing) =>
+      view(folder, viewing, comparison => score_text.scores(Evaluation.of(comparison)))
     :audit => entry_text.audit(store.load(folder))
   }
 }

@@ -1,0 +1,73 @@
+// Shows the drift line and the scores.
+import unicode
+import drift/evaluation { Evaluation, Scored, point_of }
+import drift/fit { Estimate }
+import drift/score { Score }
+import ./figures { fixed, rounded, rounded_uncertainty }
+
+internal fn drift(evaluation: Evaluation) -> Text {
+  var rows: List<List<Text>> = [["entry", "day", "value", "u", "residual"]]
+  for repeat in evaluation.repeats {
+    point = point_of(repeat.measurement, evaluation.began)
+    residual = Score.of(point, evaluation.line).deviation.value
+    rows.push([
+      "{repeat.entry}",
+      fixed(point.day, 2),
+      "{repeat.measurement.value}",
+      "{repeat.measurement.uncertainty}",
+      rounded(residual, point.uncertainty),
+    ])
+  }
+
+  describe_line(evaluation) + "\n" + unicode.format_table(rows, [:right; 5])
+}
+
+internal fn describe_line(evaluation: Evaluation) -> Text {
+  line = evaluation.line
+  scatter = match line.birge_ratio {
+    none => "unknown, with only two results"
+    some(ratio) if ratio > 1.0 =>
+      "Birge ratio {fixed(ratio, 2)}, which has widened both uncertainties"
+    some(ratio) => "Birge ratio {fixed(ratio, 2)}"
+  }
+
+  """
+    The drift is fitted to {evaluation.repeats.size} results from the pilot. Day 0 is {evaluation.began}.
+      level    {describe(line.level)} on day {fixed(line.center, 2)}
+      slope    {describe(line.slope)} per day
+      scatter  {scatter}
+
+    """
+}
+
+internal fn describe(estimate: Estimate) -> Text {
+  "{rounded(estimate.value, estimate.uncertainty)} (u = {rounded_uncertainty(estimate.uncertainty)})"
+}
+
+internal fn scores(evaluation: Evaluation) -> Text {
+  if evaluation.scored.is_empty() { return "No participant has a result yet.\n" }
+  var rows: List<List<Text>> = [
+    ["entry", "lab", "day", "value", "drift", "deviation", "U(k=2)", "En", "verdict"],
+  ]
+  for scored in evaluation.scored {
+    score = scored.score
+    rows.push([
+      "{scored.reported.entry}",
+      scored.reported.measurement.lab,
+      fixed(scored.day, 2),
+      "{scored.reported.measurement.value}",
+      rounded(score.reference.value, score.deviation.uncertainty),
+      rounded(score.deviation.value, score.deviation.uncertainty),
+      rounded(score.expanded_uncertainty(), score.deviation.uncertainty),
+      fixed(score.en(), 2),
+      verdict(evaluation, scored),
+    ])
+  }
+
+  "\n" + unicode.format_table(rows, [:right, :left, :right, :right, :right, :right, :right, :right])
+}
+
+internal fn verdict(evaluation: Evaluation, scored: Scored) -> Text {
+  word = if scored.score.passes() { "pass" } else { "FAIL" }
+  if evaluation.is_extrapolated(scored.day) { "{word} (extrapolated)" } else { word }
+}
