@@ -4,6 +4,7 @@ import io
 import system
 import command/arguments { Arguments }
 import command/commands
+import command/report_text
 import drift/evaluation
 import ledger/history
 import ledger/store
@@ -30,6 +31,7 @@ fn main() -> u8 {
       store.Refused(refusal) => report(refused, refusal.reason)
       history.Refusal(refusal) => report(refused, "{refusal}")
       evaluation.TooFewRepeats(reason) => report(refused, "{reason}")
+      report_text.NoReport(reason) => report(refused, "{reason}")
       store.Trouble(trouble) => report(ledger_trouble, "{trouble}")
     }
   }

@@ -207,3 +207,37 @@ test "scores follow corrections, and earlier ones can be made again" with scenar
     expect output_of("scores --as-of 11") == before
   })
 }
+
+test "a report has one laboratory's results, with their uncertainty budgets" with scenarios {
+  after(circulation, () => {
+    expect output_of("report lne") == """
+      R-17, piloted by NPL, as of entry 11. Unit: ohm.
+
+      Report for LNE
+        received 2020-06-12, still there
+
+      The drift is fitted to 2 results from the pilot. Day 0 is 2020-03-02.
+        level    100.0500 (u = 0.0028) on day 50.00
+        slope    0.001000 (u = 0.000057) per day
+        scatter  unknown, with only two results
+
+      Entry 11, measured on 2020-07-30 (day 150.00)
+        result     100.130 (u = 0.003)
+        drift      100.1500 (u = 0.0063)
+        deviation  -0.0200 (u = 0.0070), U(k=2) = 0.0140
+        En         -1.43, FAIL (extrapolated)
+
+        source              u  sensitivity  contribution
+        result         0.0030         1.00        0.0030
+        drift level    0.0028        -1.00        0.0028
+        drift slope  0.000057      -100.00        0.0057
+
+      """
+
+    other = output_of("report PTB")
+    expect other.contains("received 2020-03-08, shipped 2020-06-01") and not other.contains("LNE")
+    expect run("report NIM") == failure(1, "NIM has no result")
+    expect run("report NPL")
+      == failure(1, "NPL is the pilot, whose results aren't scored (see `drift`)")
+  })
+}

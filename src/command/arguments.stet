@@ -24,6 +24,7 @@ pub type Command =
   | status(Viewing)  // show the trips and the results that stand
   | drift(Viewing)  // fit a line to the pilot's results
   | scores(Viewing)  // score every participant's result against that line
+  | report(lab: Label, Viewing)  // write one participant's report
   | audit  // replay the ledger, and print every entry
 
 pub type Replacement =

@@ -6,8 +6,9 @@ import ledger/comparison { Comparison }
 import ledger/facts { Change, Correction }
 import ledger/history { Refusal }
 import ledger/store
-import ./arguments { Command, Viewing }
+import ./arguments { Command, Viewing, lab_named }
 import ./entry_text
+import ./report_text
 import ./score_text
 import ./status_text
 
@@ -28,6 +29,9 @@ pub fn run(folder: Path, command: Command) -> Text {
       view(folder, viewing, comparison => score_text.drift(Evaluation.of(comparison)))
     :scores(viewing) =>
       view(folder, viewing, comparison => score_text.scores(Evaluation.of(comparison)))
+    :report(lab, viewing) => view(folder, viewing, comparison => {
+      report_text.report(lab_named(lab), comparison.route, Evaluation.of(comparison))
+    })
     :audit => entry_text.audit(store.load(folder))
   }
 }
