@@ -26,6 +26,13 @@ pub TooFewRepeats is Shown {
 }
 
 pub fn Evaluation.of(comparison: Comparison) -> Evaluation {
+  claim succeeds
+    == (Line.fit(
+      comparison.results
+        .filter(item => item.measurement.lab == comparison.route.pilot)
+        .map(item => point_of(item.measurement, comparison.route.began))
+    ) is not none)
+
   // The line comes from the pilot's results, and from no others.
   claim if succeeds {
     result.repeats

@@ -45,6 +45,12 @@ pub fn Comparison.new(start: Start) -> Comparison {
 }
 
 pub fn Comparison.ship(edit self, shipment: Movement) {
+  claim succeeds
+    == ((old @route).can_leave_for(shipment.lab, shipment.date) and every reported in old @results {
+      every day in reported.measurement.dates { day <= shipment.date }
+    })
+
+  claim if succeeds { @route.whereabouts() == :on_way(shipment.lab, shipment.date) }
   claim @results == old @results
   claim if fails { self == old self }
 
@@ -58,6 +64,8 @@ pub fn Comparison.ship(edit self, shipment: Movement) {
 }
 
 pub fn Comparison.receive(edit self, receipt: Movement) {
+  claim succeeds == (old @route).can_arrive_at(receipt.lab, receipt.date)
+  claim if succeeds { @route.whereabouts() == :at(receipt.lab, receipt.date) }
   claim @results == old @results
   claim if fails { self == old self }
 

@@ -58,7 +58,17 @@ pub fn Route.whereabouts(self) -> Whereabouts {
   if trip.received is some(day) { :at(trip.to, day) } else { :on_way(trip.to, trip.shipped) }
 }
 
+pub spec fn Route.can_leave_for(self, to: Lab, day: Date) -> Bool {
+  trip = @trips.last() else return to != @pilot and @began <= day
+  to != trip.to and trip.received is some(received) and received <= day
+}
+
+pub spec fn Route.can_arrive_at(self, lab: Lab, day: Date) -> Bool {
+  @trips.last() is some(trip) and trip.received is none and trip.to == lab and trip.shipped <= day
+}
+
 pub fn Route.ship(edit self, to: Lab, day: Date) {
+  claim succeeds == (old self).can_leave_for(to, day)
   claim if succeeds { @trips == old @trips + [Trip { to, shipped: day }] }
   claim if fails { self == old self }
 
@@ -74,6 +84,7 @@ pub fn Route.ship(edit self, to: Lab, day: Date) {
 }
 
 pub fn Route.receive(edit self, lab: Lab, day: Date) {
+  claim succeeds == (old self).can_arrive_at(lab, day)
   claim if succeeds { @whereabouts() == :at(lab, day) }
   claim if fails { self == old self }
 
