@@ -5,6 +5,12 @@ limits src/main.stet
   may edit $1
   only src/ledger/store may use files
 
+// This script writes a large log itself, and then runs the built program on it.
+limits test/large.stet
+  may edit book
+  may run $PROGRAM *
+  only test/large may use files
+
 // The ledger's rules and its store, which know nothing of drift or of the command line.
 folder src/ledger trusted
 

@@ -1,0 +1,73 @@
+#!/usr/bin/env python3
+"""Compares the printed scores with exact fractions, at the edges of the numbers' range."""
+import datetime
+import math
+import os
+import random
+import subprocess
+from decimal import Decimal
+from fractions import Fraction
+
+BEGAN = datetime.date(2019, 1, 1)
+
+
+def run(book, command):
+    words = [os.environ["PROGRAM"], book, *command.split()]
+    return subprocess.run(words, check=True, capture_output=True, text=True).stdout
+
+
+def date(day):
+    return BEGAN + datetime.timedelta(days=day)
+
+
+def exact_en(repeats, day, value, uncertainty):
+    def total(term):
+        return sum(term(x, y) / u**2 for x, y, u in repeats)
+
+    s, sx, sy = total(lambda x, y: 1), total(lambda x, y: x), total(lambda x, y: y)
+    sxx, sxy = total(lambda x, y: x * x), total(lambda x, y: x * y)
+    determinant = s * sxx - sx * sx
+    a, b = (sxx * sy - sx * sxy) / determinant, (s * sxy - sx * sy) / determinant
+    scale = max(1, total(lambda x, y: (y - a - b * x) ** 2) / (len(repeats) - 2))
+    variance = uncertainty**2 + scale * (sxx - 2 * day * sx + day * day * s) / determinant
+    return float(value - a - b * day) / (2 * math.sqrt(variance))
+
+
+def check(book, nominal, least_uncertainty, decades):
+    rng = random.Random(book)
+
+    def measure(lab, arrived):
+        days = [arrived + rng.randrange(1, 20) for _ in range(rng.randrange(1, 4))]
+        uncertainty = Decimal(least_uncertainty) * 10 ** rng.randint(0, decades)
+        value = Decimal(nominal) + Decimal(least_uncertainty) * arrived / 10
+        value += uncertainty * rng.randint(-200, 200) / 100
+        dates = " ".join(f"--on {date(day)}" for day in days)
+        run(book, f"result {lab} {dates} --value {value} --uncertainty {uncertainty}")
+        return Fraction(sum(days), len(days)), Fraction(value), Fraction(uncertainty)
+
+    def move(lab, day):
+        run(book, f"ship {lab} --on {date(day - 5)}")
+        run(book, f"receive {lab} --on {date(day)}")
+
+    run(book, f"start --artefact A --unit kg --pilot PILOT --on {BEGAN}")
+    repeats, results = [measure("PILOT", 0)], []
+    for trip in range(5):
+        move(f"LAB{trip}", 60 * trip + 30)
+        results.append(measure(f"LAB{trip}", 60 * trip + 30))
+        move("PILOT", 60 * trip + 60)
+        repeats.append(measure("PILOT", 60 * trip + 60))
+
+    rows = [line.split() for line in run(book, "scores").splitlines()[3:]]
+    assert len(rows) == len(results), rows
+    for row, result in zip(rows, results):
+        # En is printed to two places, and the rounding of floats may move it by 0.002.
+        expected = exact_en(repeats, *result)
+        assert abs(float(row[7]) - expected) <= 0.007, (book, row, expected)
+        assert run(book, f"report {row[1]}").count(f"En         {row[7]}, ") == 1
+
+
+check("ordinary", "10000.012", "0.0004", decades=1)
+check("finest", "1.000000123", "1.1e-13", decades=0)
+check("smallest", "0", "1e-30", decades=1)
+check("largest", "-9e29", "1e17", decades=1)
+check("lopsided", "0", "1e-30", decades=50)
