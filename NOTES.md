@@ -23,3 +23,27 @@
 4. The uncertainty of my score includes the drift fit's contribution.
 5. A recorded entry is never reordered or changed. A correction is a new entry.
 6. An entry that was confirmed survives a crash, and replay gives the same ledger.
+
+## Other rules that a user would notice
+- A laboratory holds the artefact from the day of its receipt through the day of the next shipment.
+- Shipments and receipts are recorded in the order that they happened. A result may come at any time.
+- A date is refused until it has begun somewhere in the world.
+- A shipment is refused if a standing result has a later date. Correct or withdraw that result first.
+- A laboratory's name is kept in capitals, so `ptb` and `PTB` are the same one.
+- A laboratory may have several results, and each is scored alone. The pilot's aren't scored.
+- A result that's the same as a standing one in every field is refused, so a command can safely be run
+  again after a crash.
+- A date that's given twice in one result counts twice toward its mean date.
+- Numbers are kept as they were written. They can't exceed 1e30 in size, and an uncertainty has to be at
+  least 1e-30, and 1e-13 of its value, or rounding would show in the scores. For a finer result, record
+  differences from a nominal value.
+- A correction names the original entry, even if that was corrected before, and gives all of its fields
+  again. Results keep their original numbers in tables and reports.
+- A correction or a withdrawal is refused if another standing entry would become wrong. So movements can
+  only be withdrawn from the latest backward.
+- Correcting a shipment's destination changes its receipt's too. Correcting the unit converts no value.
+- A withdrawal is final, but the same fact can be recorded afresh.
+- Scores need results from the pilot on two different mean dates. A result whose mean date is outside
+  the pilot's is still scored, and is marked as extrapolated.
+- The verdict is decided before rounding, so an En that's printed as 1.00 may fail.
+- The ledger's files are private to the user who made them. Give an auditor a copy of the whole folder.
