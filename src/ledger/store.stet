@@ -55,6 +55,7 @@ pub fn load(folder: Path) -> History {
 pub fn append(folder: Path, change: Change) -> Entry {
   // Only an entry that the rules have accepted is written.
   claim before save(saved) { last History.append(_, saved) returned _ }
+  claim never uses wal.write except [save]
   claim if succeeds { save(result) returned _ and result.change == change }
 
   is_start = change is :record(:start(_))
@@ -88,6 +89,7 @@ pub fn append(folder: Path, change: Change) -> Entry {
 }
 
 fn save(entry: Entry) {
+  claim before wal.write(written) { written == json.encode(entry).bytes }
   claim if succeeds {
     any wal.write(_) returned record { wal.wait_synced(record) returned true }
   }
