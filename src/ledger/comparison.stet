@@ -3,7 +3,7 @@ pub module
 
 import time { Date }
 import ./facts { EntryNumber, Label, Lab, Measurement, Movement, Start }
-import ./route { Route }
+import ./route { Route, Trip, with_arrival }
 
 // A result, with the entry that first recorded it.
 pub data Reported { entry: EntryNumber, measurement: Measurement }
@@ -18,6 +18,8 @@ pub type Comparison {
   claim every reported in @results {
     every day in reported.measurement.dates { @route.held(reported.measurement.lab, day) }
   }
+
+  claim every method { @start() == (old self).start() }
 
 pub data NotHeld { lab: Lab, day: Date, holder: Lab? }
 
@@ -36,7 +38,13 @@ pub MeasuredLater is Shown {
   }
 }
 
+pub spec fn Comparison.start(self) -> Start {
+  Start { artefact: @artefact, unit: @unit, pilot: @route.pilot, date: @route.began }
+}
+
 pub fn Comparison.new(start: Start) -> Comparison {
+  claim result.start() == start and result.route.trips.is_empty() and result.results.is_empty()
+
   Comparison {
     artefact: start.artefact,
     unit: start.unit,
@@ -51,6 +59,10 @@ pub fn Comparison.ship(edit self, shipment: Movement) {
     })
 
   claim if succeeds { @route.whereabouts() == :on_way(shipment.lab, shipment.date) }
+  claim if succeeds {
+    @route.trips == old @route.trips + [Trip { to: shipment.lab, shipped: shipment.date }]
+  }
+
   claim @results == old @results
   claim if fails { self == old self }
 
@@ -66,6 +78,7 @@ pub fn Comparison.ship(edit self, shipment: Movement) {
 pub fn Comparison.receive(edit self, receipt: Movement) {
   claim succeeds == (old @route).can_arrive_at(receipt.lab, receipt.date)
   claim if succeeds { @route.whereabouts() == :at(receipt.lab, receipt.date) }
+  claim if succeeds { @route.trips == with_arrival(old @route.trips, receipt.date) }
   claim @results == old @results
   claim if fails { self == old self }
 
@@ -75,6 +88,7 @@ pub fn Comparison.receive(edit self, receipt: Movement) {
 pub fn Comparison.accept(edit self, entry: EntryNumber, measurement: Measurement) {
   claim succeeds == every day in measurement.dates { (old @route).held(measurement.lab, day) }
   claim if succeeds { @results == old @results + [Reported { entry, measurement }] }
+  claim @route == old @route
   claim if fails { self == old self }
 
   for day in measurement.dates {

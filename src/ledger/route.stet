@@ -25,6 +25,8 @@ pub type Route {
     }
   }
 
+  claim every method { @pilot == old @pilot and @began == old @began }
+
 // Why a shipment or a receipt doesn't fit the route.
 pub type Conflict =
   | in_transit(to: Lab)
@@ -67,6 +69,12 @@ pub spec fn Route.can_arrive_at(self, lab: Lab, day: Date) -> Bool {
   @trips.last() is some(trip) and trip.received is none and trip.to == lab and trip.shipped <= day
 }
 
+// The same trips, with the last one ending on `day`.
+pub spec fn with_arrival(trips: [Trip], day: Date) -> [Trip] {
+  last = trips.last() else return trips
+  trips[..trips.size - 1] + [Trip { ..last, received: day }]
+}
+
 pub fn Route.ship(edit self, to: Lab, day: Date) {
   claim succeeds == (old self).can_leave_for(to, day)
   claim if succeeds { @trips == old @trips + [Trip { to, shipped: day }] }
@@ -86,6 +94,7 @@ pub fn Route.ship(edit self, to: Lab, day: Date) {
 pub fn Route.receive(edit self, lab: Lab, day: Date) {
   claim succeeds == (old self).can_arrive_at(lab, day)
   claim if succeeds { @whereabouts() == :at(lab, day) }
+  claim if succeeds { @trips == with_arrival(old @trips, day) }
   claim if fails { self == old self }
 
   match @whereabouts() {
