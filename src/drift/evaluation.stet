@@ -33,6 +33,8 @@ pub fn Evaluation.of(comparison: Comparison) -> Evaluation {
         .map(item => point_of(item.measurement, comparison.route.began))
     ) is not none)
 
+  claim if succeeds { result.began == comparison.route.began }
+
   // The line comes from the pilot's results, and from no others.
   claim if succeeds {
     result.repeats
@@ -51,10 +53,8 @@ pub fn Evaluation.of(comparison: Comparison) -> Evaluation {
 
   claim if succeeds {
     every item in result.scored {
-      identical(
-        item.score,
-        Score.of(point_of(item.reported.measurement, result.began), result.line),
-      )
+      point = point_of(item.reported.measurement, result.began)
+      identical(item.day, point.day) and identical(item.score, Score.of(point, result.line))
     }
   }
 
@@ -74,7 +74,15 @@ pub fn Evaluation.of(comparison: Comparison) -> Evaluation {
 
 // A result is a mean over its dates, and a line's mean over some days is its value on their mean.
 pub fn point_of(measurement: Measurement, began: Date) -> Point {
+  spec count = measurement.dates.size
+  spec day_numbers = measurement.dates.sum(date => date.day_number())
+  claim identical(result.day, F64(day_numbers - count * began.day_number()) / F64(count))
+  claim identical(result.value, measurement.value.float())
+  claim identical(result.uncertainty, measurement.uncertainty.float())
+
   total = measurement.dates.sum(date => time.days_between(began, date))
+  prove total == measurement.dates.sum(date => date.day_number() - began.day_number())
+  prove total == day_numbers - count * began.day_number()
   Point {
     day: F64(total) / F64(measurement.dates.size),
     value: measurement.value.float(),
@@ -86,4 +94,38 @@ pub fn point_of(measurement: Measurement, began: Date) -> Point {
 pub fn Evaluation.is_extrapolated(self, day: F64) -> Bool {
   @repeats.all(repeat => point_of(repeat.measurement, @began).day < day)
     or @repeats.all(repeat => point_of(repeat.measurement, @began).day > day)
+}
+
+// The line is never read outside the span of the laboratory's own dates, but for rounding.
+pub proof fn day_is_within_own_dates(
+  measurement: Measurement,
+  began: Date,
+  first: Date,
+  last: Date,
+) {
+  require every date in measurement.dates {
+    first.day_number() <= date.day_number() <= last.day_number()
+  }
+
+  require point_of(measurement, began) returns _
+
+  spec low = time.days_between(began, first)
+  spec high = time.days_between(began, last)
+  claim F64(low) - 1e-6 <= point_of(measurement, began).day <= F64(high) + 1e-6
+
+  spec count = measurement.dates.size
+  spec day_numbers = measurement.dates.sum(date => date.day_number())
+  prove measurement.dates.sum(date => time.days_between(began, date))
+    == day_numbers - count * began.day_number()
+  prove count * first.day_number() <= day_numbers <= count * last.day_number()
+  quotient_is_between(day_numbers - count * began.day_number(), count, low, high)
+}
+
+proof fn quotient_is_between(total: Int, count: Int, low: Int, high: Int) {
+  require 1 <= count <= 1 << 48, -7_000_000 <= low <= 7_000_000, -7_000_000 <= high <= 7_000_000
+  require count * low <= total <= count * high, total.abs() <= 1 << 63
+
+  claim F64(low) - 1e-6 <= F64(total) / F64(count) <= F64(high) + 1e-6
+
+  prove -7_000_000 * count <= total <= 7_000_000 * count
 }

@@ -12,6 +12,8 @@ pub data Term { input: Estimate, sensitivity: F64 }
 
 pub fn Term.contribution(self) -> F64 { (@sensitivity * @input.uncertainty).abs() }
 
+pub spec fn Term.variance(self) -> F64 { (@sensitivity * @input.uncertainty).powi(2) }
+
 pub type Score {
   pub readonly reference: Estimate,  // the line, on the measurement's day
   pub readonly deviation: Estimate,  // the measurement minus the reference
@@ -21,6 +23,31 @@ pub type Score {
 }
 
 pub fn Score.of(point: Point, line: Line) -> Score {
+  spec elapsed = point.day - line.center
+
+  // The line is read on the measurement's own day.
+  claim identical(result.reference.value, line.level.value + line.slope.value * elapsed)
+  claim identical(result.deviation.value, point.value - result.reference.value)
+
+  // The budget has the laboratory's own uncertainty, and those of the fit's level and slope.
+  claim identical(result.measured.input, Estimate {
+    value: point.value,
+    uncertainty: point.uncertainty,
+  })
+
+  claim identical(result.level.input, line.level) and identical(result.slope.input, line.slope)
+  claim if elapsed.is_finite() {
+    result.measured.sensitivity == 1.0
+      and result.level.sensitivity == -1.0
+      and result.slope.sensitivity == -elapsed
+  }
+
+  // The score's uncertainty includes all three.
+  claim identical(
+    result.deviation.uncertainty,
+    (result.measured.variance() + result.level.variance() + result.slope.variance()).sqrt(),
+  )
+
   [value, level, slope] = Dual.variables([point.value, line.level.value, line.slope.value])
   reference = level + slope * (point.day - line.center)
   deviation = value - reference
@@ -40,6 +67,16 @@ pub fn Score.of(point: Point, line: Line) -> Score {
 
 // The law of propagation of uncertainty, for inputs that are uncorrelated.
 fn propagate(output: Dual<F64, 3>, uncertainties: [F64; 3]) -> Estimate {
+  claim identical(result.value, output.v)
+  claim identical(
+    result.uncertainty,
+    (
+      (output.d[0] * uncertainties[0]).powi(2)
+        + (output.d[1] * uncertainties[1]).powi(2)
+        + (output.d[2] * uncertainties[2]).powi(2)
+    ).sqrt(),
+  )
+
   var variance = 0.0
   for at, uncertainty in uncertainties { variance += (output.d[at] * uncertainty).powi(2) }
   Estimate { value: output.v, uncertainty: variance.sqrt() }
@@ -48,6 +85,32 @@ fn propagate(output: Dual<F64, 3>, uncertainties: [F64; 3]) -> Estimate {
 pub fn Score.expanded_uncertainty(self) -> F64 { coverage_factor * @deviation.uncertainty }
 
 // The normalized error, En.
-pub fn Score.en(self) -> F64 { @deviation.value / @expanded_uncertainty() }
+pub fn Score.en(self) -> F64 {
+  claim identical(result, @deviation.value / (2.0 * @deviation.uncertainty))
+
+  @deviation.value / @expanded_uncertainty()
+}
 
 pub fn Score.passes(self) -> Bool { @en().abs() <= 1.0 }
+
+// No laboratory is held to a smaller uncertainty than its own, or than the fit's on its day.
+pub proof fn uncertainty_is_never_understated(point: Point, line: Line) {
+  require (point.day - line.center).is_finite(), point.uncertainty.is_finite()
+  require line.level.uncertainty.is_finite(), line.slope.uncertainty.is_finite()
+
+  spec score = Score.of(point, line)
+  claim score.deviation.uncertainty >= score.measured.variance().sqrt()
+  claim score.deviation.uncertainty >= (score.level.variance() + score.slope.variance()).sqrt()
+
+  sum_covers_its_parts(score.measured.variance(), score.level.variance(), score.slope.variance())
+}
+
+proof fn sum_covers_its_parts(a: F64, b: F64, c: F64) {
+  require a >= 0.0, b >= 0.0, c >= 0.0
+
+  claim (a + b + c).sqrt() >= a.sqrt()
+  claim (a + b + c).sqrt() >= (b + c).sqrt()
+
+  prove a + b >= b
+  prove a + b + c >= b + c
+}
