@@ -3,8 +3,12 @@
 pub module
 
 import time { Date }
-import ./comparison { Comparison }
-import ./facts { Correction, Entry, EntryNumber, Fact, Lab }
+import ./comparison { Comparison, Reported }
+import ./facts { Correction, Entry, EntryNumber, Fact, Lab, Measurement }
+import ./meaning {
+  Numbered, corrected, has_exactly, itinerary_in, itinerary_of, last_word, measurement_in,
+  redirected, results_in, results_of, standing_facts,
+}
 
 // The facts as corrected, without those that were withdrawn, in the order first recorded.
 type Standing = Map<EntryNumber, Fact>
@@ -15,6 +19,15 @@ pub type History {
   standing: Standing = Map(),
 }
   claim every at, entry in @entries { entry.number == at + 1 }
+
+  // The comparison is just what the entries say: no fact is dropped or added, and no correction is
+  // ignored.
+  claim has_exactly(@comparison, standing_facts(@entries))
+  claim @standing.entry_list() == standing_facts(@entries)
+  claim every number, _ in @standing { number <= @entries.size }
+  claim every number: EntryNumber {
+    measurement_in(@standing.get(number)) == measurement_in(last_word(@entries, number))
+  }
 
   // Recorded entries are never reordered or changed.
   claim every method { @entries.starts_with(old @entries) }
@@ -99,6 +112,22 @@ fn History.check_is_new(self, fact: Fact) {
 }
 
 fn History.standing_after(self, correction: Correction) -> Standing {
+  claim if succeeds {
+    every number: EntryNumber {
+      measurement_in(result.get(number)) == measurement_in(
+        if number == correction.entry { correction.fact } else { @standing.get(number) }
+      )
+    }
+  }
+
+  claim if succeeds {
+    result.entry_list() == corrected(@standing.entry_list(), correction)
+  }
+
+  claim if succeeds {
+    every number, _ in result { @standing.has(number) }
+  }
+
   number = correction.entry
   if not (1 <= number <= @entries.size) { fail Refusal.no_such_entry(number) }
   if @entries[number - 1].change is :correct(earlier) {
@@ -123,6 +152,12 @@ fn History.standing_after(self, correction: Correction) -> Standing {
 // A shipment and its receipt have to name the same laboratory, so neither name could be corrected
 // alone. The receipt follows the shipment.
 fn redirect_receipt(edit standing: Standing, shipment: EntryNumber, lab: Lab) {
+  claim standing.entry_list() == redirected((old standing).entry_list(), shipment, lab)
+  claim every number, _ in standing { (old standing).has(number) }
+  claim every number: EntryNumber {
+    measurement_in(standing.get(number)) == measurement_in((old standing).get(number))
+  }
+
   for number, edit fact in standing {
     if number > shipment and edit fact is :receipt(receipt) {
       receipt.lab = lab
@@ -134,9 +169,20 @@ fn redirect_receipt(edit standing: Standing, shipment: EntryNumber, lab: Lab) {
 // The whole route is laid first, since a corrected result may belong to a stay that was recorded
 // after it.
 fn rebuild(standing: Standing) -> Comparison? {
+  claim if succeeds { has_exactly(result, standing.entry_list()) }
+
   var state: Comparison? = none
-  for takes_results in [false, true] {
+  spec all = standing.entry_list()
+  for pass, takes_results in [false, true] {
+    invariant itinerary_of(state) == if pass == 0 { [] } else { itinerary_in(all) }
+    invariant results_of(state) == if pass < 2 { [] } else { results_in(all) }
+
     for number, fact in standing {
+      invariant itinerary_of(state)
+        == itinerary_in(if takes_results { all } else { all[..all.size - _rest.size()] })
+      invariant results_of(state)
+        == if takes_results { results_in(all[..all.size - _rest.size()]) } else { [] }
+
       if (fact is :result(_)) != takes_results { continue }
       apply(edit state, number, fact) catch e { fail Refusal.would_break(number, "{e}") }
     }
@@ -155,6 +201,17 @@ fn check_has_happened(fact: Fact, now: Moment) {
 }
 
 fn apply(edit state: Comparison?, number: EntryNumber, fact: Fact) {
+  spec added = [Numbered { key: number, value: fact }]
+  claim if succeeds {
+    itinerary_of(state) == itinerary_of(old state) + itinerary_in(added)
+  }
+
+  claim if succeeds {
+    results_of(state) == results_of(old state) + results_in(added)
+  }
+
+  claim if fails { identical(state, old state) }
+
   edit comparison = state else {
     :start(start) = fact else fail Refusal.not_started
     state = Comparison.new(start)
@@ -167,4 +224,20 @@ fn apply(edit state: Comparison?, number: EntryNumber, fact: Fact) {
     :receipt(receipt) => comparison.receive(receipt)
     :result(measurement) => comparison.accept(number, measurement)
   }
+}
+
+// No result is lost, none is made up, and none outlives its correction or withdrawal.
+pub proof fn results_are_the_last_word(
+  history: History,
+  entry: EntryNumber,
+  measurement: Measurement,
+) {
+  claim results_of(history.comparison).has(Reported { entry, measurement })
+    == (measurement_in(last_word(history.entries, entry)) == measurement)
+
+  spec facts = history.standing.entry_list()
+  prove results_in(facts).has(Reported { entry, measurement })
+    == facts.has(Numbered { key: entry, value: :result(measurement) })
+  prove facts.has(Numbered { key: entry, value: :result(measurement) })
+    == (history.standing.get(entry) == Fact.result(measurement))
 }

@@ -1,0 +1,85 @@
+// What a list of entries says, once its corrections are taken into account. This is only for
+// claims.
+pub module
+
+import ./comparison { Comparison, Reported }
+import ./facts { Correction, Entry, EntryNumber, Fact, Lab, Measurement, Movement }
+import ./route { Trip }
+
+// A fact, under the number of the entry that first recorded it.
+pub type Numbered = MapEntry<EntryNumber, Fact>
+
+// The facts as corrected, without those that were withdrawn, in the order first recorded.
+pub spec fn standing_facts(entries: [Entry]) -> [Numbered] {
+  last = entries.last() else return []
+  before = standing_facts(entries[..entries.size - 1])
+  match last.change {
+    :record(fact) => before + [Numbered { key: last.number, value: fact }]
+    :correct(correction) => corrected(before, correction)
+  }
+}
+
+pub spec fn corrected(facts: [Numbered], correction: Correction) -> [Numbered] {
+  number = correction.entry
+  fact = correction.fact else return facts.filter(item => item.key != number)
+  replaced =
+    facts.map(item => if item.key == number { Numbered { key: number, value: fact } } else { item })
+  if fact is :shipment(shipment) { redirected(replaced, number, shipment.lab) } else { replaced }
+}
+
+// The first receipt after a shipment is at that shipment's destination.
+pub spec fn redirected(facts: [Numbered], shipment: EntryNumber, lab: Lab) -> [Numbered] {
+  at = facts.find_where(item => item.key > shipment and item.value is :receipt(_)) else return facts
+  :receipt(receipt) = facts[at].value else return facts
+  facts.with_item_at(at, Numbered {
+    key: facts[at].key,
+    value: :receipt(Movement { lab, date: receipt.date }),
+  })
+}
+
+// Whether the comparison has just these facts, and in this order.
+pub spec fn has_exactly(state: Comparison?, facts: [Numbered]) -> Bool {
+  itinerary_of(state) == itinerary_in(facts) and results_of(state) == results_in(facts)
+}
+
+// An itinerary is the start, and then each shipment and receipt.
+pub spec fn itinerary_of(state: Comparison?) -> [Fact] {
+  comparison = state else return []
+  [Fact.start(comparison.start())] + comparison.route.trips.flat_map(movements_of)
+}
+
+pub spec fn movements_of(trip: Trip) -> [Fact] {
+  shipment = Fact.shipment(Movement { lab: trip.to, date: trip.shipped })
+  date = trip.received else return [shipment]
+  [shipment, :receipt(Movement { lab: trip.to, date })]
+}
+
+pub spec fn itinerary_in(facts: [Numbered]) -> [Fact] {
+  facts.filter(item => item.value is not :result(_)).map(item => item.value)
+}
+
+pub spec fn results_of(state: Comparison?) -> [Reported] {
+  if state is some(comparison) { comparison.results } else { [] }
+}
+
+pub spec fn results_in(facts: [Numbered]) -> [Reported] {
+  facts.filter_map(item => if item.value is :result(measurement) {
+    Reported { entry: item.key, measurement }
+  } else {
+    none
+  })
+}
+
+// What was said last about an entry: by the latest correction of it, or else by the entry itself.
+pub spec fn last_word(entries: [Entry], number: EntryNumber) -> Fact? {
+  last = entries.last() else return none
+  match last.change {
+    :record(fact) if last.number == number => fact
+    :correct(correction) if correction.entry == number => correction.fact
+    else => last_word(entries[..entries.size - 1], number)
+  }
+}
+
+pub spec fn measurement_in(fact: Fact?) -> Measurement? {
+  if fact is some(:result(measurement)) { measurement } else { none }
+}
