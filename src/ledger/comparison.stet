@@ -52,12 +52,14 @@ pub fn Comparison.new(start: Start) -> Comparison {
   }
 }
 
-pub fn Comparison.ship(edit self, shipment: Movement) {
-  claim succeeds
-    == ((old @route).can_leave_for(shipment.lab, shipment.date) and every reported in old @results {
-      every day in reported.measurement.dates { day <= shipment.date }
-    })
+pub spec fn Comparison.can_ship(self, shipment: Movement) -> Bool {
+  @route.can_leave_for(shipment.lab, shipment.date) and every reported in @results {
+    every day in reported.measurement.dates { day <= shipment.date }
+  }
+}
 
+pub fn Comparison.ship(edit self, shipment: Movement) {
+  claim succeeds == (old self).can_ship(shipment)
   claim if succeeds { @route.whereabouts() == :on_way(shipment.lab, shipment.date) }
   claim if succeeds {
     @route.trips == old @route.trips + [Trip { to: shipment.lab, shipped: shipment.date }]

@@ -66,7 +66,44 @@ pub fn History.new() -> History { History {} }
 
 pub fn History.next_number(self) -> EntryNumber { @entries.size + 1 }
 
+pub spec fn fits(state: Comparison?, fact: Fact) -> Bool {
+  comparison = state else return fact is :start(_)
+  match fact {
+    :start(_) => false
+    :shipment(shipment) => comparison.can_ship(shipment)
+    :receipt(receipt) => comparison.route.can_arrive_at(receipt.lab, receipt.date)
+    :result(measurement) => every day in measurement.dates {
+      comparison.route.held(measurement.lab, day)
+    }
+  }
+}
+
+pub spec fn is_repeat(state: Comparison?, fact: Fact) -> Bool {
+  any reported in results_of(state) { fact == :result(reported.measurement) }
+}
+
+pub spec fn has_begun_somewhere(fact: Fact, now: Moment) -> Bool {
+  match fact {
+    :start(start) => start.date.start_of_day() <= now + 14h
+    :shipment(movement) | :receipt(movement) => movement.date.start_of_day() <= now + 14h
+    :result(measurement) => every day in measurement.dates { day.start_of_day() <= now + 14h }
+  }
+}
+
 pub fn History.append(edit self, entry: Entry) {
+  // A new fact is accepted unless there's one of these reasons not to.
+  claim if entry.change is :record(fact) {
+    succeeds
+      == (entry.number == (old @entries).size + 1
+        and has_begun_somewhere(fact, entry.recorded_at)
+        and fits(old @comparison, fact)
+        and not is_repeat(old @comparison, fact))
+  }
+
+  claim if succeeds and entry.change is :correct(correction) and correction.fact is some(fact) {
+    has_begun_somewhere(fact, entry.recorded_at)
+  }
+
   claim if succeeds { @entries == old @entries + [entry] }
   claim if fails { identical(self, old self) }
 
@@ -105,6 +142,8 @@ pub fn History.as_of(self, last: EntryNumber) -> History {
 // A command may be run again after a crash, and a result that counted twice would bias the fit. The
 // route refuses a repeated movement by itself.
 fn History.check_is_new(self, fact: Fact) {
+  claim fails == is_repeat(@comparison, fact)
+
   if fact is not :result(_) { return }
   for number, known in @standing {
     if known == fact { fail Refusal.already_recorded(number) }
@@ -195,12 +234,16 @@ fn rebuild(standing: Standing) -> Comparison? {
 const earliest_zone = 14h
 
 fn check_has_happened(fact: Fact, now: Moment) {
+  claim succeeds == has_begun_somewhere(fact, now)
+
   for day in fact.dates() {
     if day.start_of_day() > now + earliest_zone { fail Refusal.in_future(day) }
   }
 }
 
 fn apply(edit state: Comparison?, number: EntryNumber, fact: Fact) {
+  claim succeeds == fits(old state, fact)
+
   spec added = [Numbered { key: number, value: fact }]
   claim if succeeds {
     itinerary_of(state) == itinerary_of(old state) + itinerary_in(added)
