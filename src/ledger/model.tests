@@ -1,7 +1,8 @@
 // Compares the history with a slow model, which judges every proposed ledger from scratch by
 // walking through the calendar.
 import random { Rng }
-import ./facts { Change, Correction, Entry, Fact, Lab, Movement }
+import ./facts { Change, Correction, Entry, Fact, Lab, Label, Movement, Start }
+import ./comparison { Comparison }
 import ./history { History }
 import ./samples { march, measured, start_at_npl }
 
@@ -15,11 +16,16 @@ fn movements(facts: Facts) -> List<(Bool, Movement)> {
   })
 }
 
+fn start_of(facts: Facts) -> Start? {
+  if facts.first() is some((_, :start(start))) { start } else { none }
+}
+
 // Whoever wakes up with the artefact has it for the day. If it wakes up on the road, whoever
 // receives it that day does.
 fn model_holder(facts: Facts, day: Int) -> Lab? {
-  if day < 2 { return none }
-  var holder: Lab? = "NPL"
+  start = try start_of(facts)
+  if day < start.date.day { return none }
+  var holder: Lab? = start.pilot
   for (is_shipment, movement) in movements(facts) {
     if movement.date.day < day {
       holder = if is_shipment { none } else { movement.lab }
@@ -32,7 +38,10 @@ fn model_holder(facts: Facts, day: Int) -> Lab? {
 }
 
 fn is_possible(facts: Facts) -> Bool {
-  var previous = Movement { lab: "NPL", date: march(2) }
+  start = start_of(facts) else return facts.is_empty()
+  if facts.count(((_, fact)) => fact is :start(_)) > 1 { return false }
+
+  var previous = Movement { lab: start.pilot, date: start.date }
   for at, (is_shipment, movement) in movements(facts) {
     if is_shipment != (at % 2 == 0) or movement.date < previous.date { return false }
     if is_shipment == (movement.lab == previous.lab) { return false }
@@ -73,10 +82,23 @@ fn model_change(facts: Facts, number: Int, change: Change) -> Facts? {
 }
 
 const labs: List<Lab> = ["NPL", "PTB", "LNE"]
+const labels: List<Label> = ["R-17", "R-18", "ohm"]
+
+fn random_day(edit rng: Rng, near: Int) -> Int { (near - 2 + rng.below(5)).clamp(1, 30) }
+
+fn random_start(edit rng: Rng, near: Int) -> Fact {
+  :start(Start {
+    artefact: labels[rng.below(3)],
+    unit: labels[rng.below(3)],
+    pilot: labs[rng.below(3)],
+    date: march(random_day(edit rng, near)),
+  })
+}
 
 fn random_fact(edit rng: Rng, near: Int) -> Fact {
+  if rng.below(16) == 0 { return random_start(edit rng, near) }
   lab = labs[rng.below(3)]
-  day = (near - 2 + rng.below(5)).clamp(1, 30)
+  day = random_day(edit rng, near)
   match rng.below(4) {
     0 => :shipment(Movement { lab, date: march(day) })
     1 => :receipt(Movement { lab, date: march(day) })
@@ -85,44 +107,102 @@ fn random_fact(edit rng: Rng, near: Int) -> Fact {
   }
 }
 
+fn random_replacement(edit rng: Rng, was: Fact) -> Fact? {
+  if rng.below(8) == 0 { return none }
+  near = was.dates()[0].day
+  if was is :start(_) and rng.below(4) > 0 { return random_start(edit rng, near) }
+  random_fact(edit rng, near)
+}
+
 // Most changes are near the route's end or an existing entry, so that many are accepted.
-fn random_change(edit rng: Rng, facts: Facts) -> Change {
-  if rng.below(2) == 0 and rng.choice(facts) is some((entry, was)) {
-    fact = if rng.below(8) == 0 { none } else { some(random_fact(edit rng, was.dates()[0].day)) }
-    return :correct(Correction { entry, reason: "a slip", fact })
+fn random_change(edit rng: Rng, facts: Facts, next_number: Int) -> Change {
+  if facts.is_empty() and rng.below(2) == 0 { return :record(random_start(edit rng, 2)) }
+  if rng.below(2) == 0 and rng.choice(facts) is some((number, was)) {
+    // Some name an entry that's withdrawn, is itself a correction, or doesn't exist.
+    entry = if rng.below(16) == 0 { rng.below(next_number + 1) } else { number }
+    return :correct(Correction { entry, reason: "a slip", fact: random_replacement(edit rng, was) })
   }
 
   :record(random_fact(edit rng, movements(facts).last()?.1.date.day else 2))
 }
 
-test "the history accepts just what the model does, and agrees with it" (seed: u32) {
-  var rng = random.new(seed), history = History.new(), facts: Facts = []
+fn expect_agrees(state: Comparison?, facts: Facts) {
+  comparison = state else {
+    expect facts.is_empty()
+    return
+  }
+
+  route = comparison.route
+  expect start_of(facts) == Start {
+    artefact: comparison.artefact,
+    unit: comparison.unit,
+    pilot: route.pilot,
+    date: route.began,
+  }
+
+  for day in 1..=31 { expect route.holder(march(day)) == model_holder(facts, day) }
+
+  var travelled = List<(Bool, Movement)>()
+  for trip in route.trips {
+    travelled.push((true, Movement { lab: trip.to, date: trip.shipped }))
+    if trip.received is some(date) { travelled.push((false, Movement { lab: trip.to, date })) }
+  }
+
+  expect travelled == movements(facts)
+  expect comparison.results.map(reported => (reported.entry, Fact.result(reported.measurement)))
+    == facts.filter(((_, fact)) => fact is :result(_))
+}
+
+// Tries random changes on both, and returns what kind each accepted one was.
+fn compare_with_model(seed: u32) -> Set<Text> {
+  var rng = random.new(seed), history = History.new(), kinds = Set<Text>()
+  var facts: Facts = [(1, :start(start_at_npl()))]
+  var versions: List<Facts> = [facts]
   recorded_at = march(31).start_of_day()
   history.append(Entry { number: 1, recorded_at, change: :record(:start(start_at_npl())) })
-  for _ in 0..200 {
-    entry = Entry {
-      number: history.next_number(),
-      recorded_at,
-      change: random_change(edit rng, facts),
-    }
-
-    expected = model_change(facts, entry.number, entry.change)
+  for _ in 0..250 {
+    number = history.next_number()
+    change = random_change(edit rng, facts, number)
+    expected = model_change(facts, number, change)
     is_accepted = {
-      history.append(entry)
+      history.append(Entry { number, recorded_at, change })
       true
     } catch _ {
       false
     }
 
     expect is_accepted == (expected is not none)
-    facts = expected else continue
+    changed = expected else continue
+    kinds.add(kind_of(change, facts))
+    facts = changed
+    versions.push(facts)
+    expect_agrees(history.comparison, facts)
+  }
 
-    comparison = history.comparison else panic("it was started")
-    for day in 1..=31 {
-      expect comparison.route.holder(march(day)) == model_holder(facts, day)
+  earlier = rng.below(versions.size)
+  expect_agrees(history.as_of(earlier + 1).comparison, versions[earlier])
+  kinds
+}
+
+fn kind_of(change: Change, facts: Facts) -> Text {
+  match change {
+    :record(fact) => "record a {fact.kind()}"
+    :correct(correction) => {
+      (_, was) =
+        facts.first_where(((number, _)) => number == correction.entry) else panic("it was accepted")
+      if correction.fact is none { "withdraw a {was.kind()}" } else { "correct a {was.kind()}" }
     }
+  }
+}
 
-    expect comparison.results.map(reported => (reported.entry, Fact.result(reported.measurement)))
-      == facts.filter(((_, fact)) => fact is :result(_))
+test "the history accepts just what the model does, and agrees with it" (seed: u32) {
+  _ = compare_with_model(seed)
+}
+
+test "the random changes record, correct and withdraw every kind of fact" {
+  var kinds = Set<Text>()
+  for seed in 0..20 { kinds.add_all(compare_with_model(u32(seed))) }
+  for verb in ["record", "correct", "withdraw"] {
+    for kind in ["start", "shipment", "receipt", "result"] { expect kinds.has("{verb} a {kind}") }
   }
 }
