@@ -241,3 +241,26 @@ test "a report has one laboratory's results, with their uncertainty budgets" wit
       == failure(1, "NPL is the pilot, whose results aren't scored (see `drift`)")
   })
 }
+
+// The same comparison as `circulation` to the pilot and to PTB, but not to anyone else.
+fn circulation_with_others_changed() -> List<Text> {
+  circulation[..8] + [
+    "ship NIM --on 2020-06-20",
+    "receive NIM --on 2020-06-25",
+    "result NIM --on 2020-07-01 --on 2020-07-04 --value 7 --uncertainty 0.5",
+  ]
+}
+
+test "a report, or its refusal, is the same whatever the other participants did" with scenarios {
+  after(circulation, () => {
+    for command in circulation_with_others_changed() {
+      expect run_command("other {command}").exit_code == 0
+    }
+
+    expect run_command("other scores") != run("scores")
+    expect output_of("report PTB").contains("100.053")
+    for lab in ["PTB", "NPL", "BEV"] {
+      expect run_command("other report {lab}") == run("report {lab}")
+    }
+  })
+}

@@ -29,9 +29,8 @@ pub fn run(folder: Path, command: Command) -> Text {
       view(folder, viewing, comparison => score_text.drift(Evaluation.of(comparison)))
     :scores(viewing) =>
       view(folder, viewing, comparison => score_text.scores(Evaluation.of(comparison)))
-    :report(lab, viewing) => view(folder, viewing, comparison => {
-      report_text.report(lab_named(lab), comparison.route, Evaluation.of(comparison))
-    })
+    :report(lab, viewing) =>
+      view(folder, viewing, comparison => report_text.report(lab_named(lab), comparison))
     :audit => entry_text.audit(store.load(folder))
   }
 }

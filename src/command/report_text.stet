@@ -3,10 +3,11 @@
 pub module
 
 import unicode
-import drift/evaluation { Evaluation, Scored }
+import drift/evaluation { Evaluation, Scored, TooFewRepeats }
 import drift/score { Score }
+import ledger/comparison { Comparison }
 import ledger/facts { Lab, Measurement }
-import ledger/route { Route }
+import ledger/route { Stay }
 import ./entry_text { list_dates }
 import ./figures { fixed, rounded, rounded_uncertainty }
 import ./score_text
@@ -22,34 +23,23 @@ pub NoReport is Shown {
   }
 }
 
-internal fn report(lab: Lab, route: Route, evaluation: Evaluation) -> Text {
-  own = evaluation.scored.filter(scored => scored.reported.measurement.lab == lab)
-  if own.is_empty() {
-    fail if lab == route.pilot { NoReport.is_pilot(lab) } else { NoReport.no_result(lab) }
-  }
-
-  var text = "\nReport for {lab}\n"
-  for stay in stays(lab, route) { text += "  {stay}\n" }
-  text += "\n" + score_text.describe_line(evaluation)
-  for scored in own { text += "\n" + describe_result(evaluation, scored) }
-  text
+internal fn report(lab: Lab, comparison: Comparison) -> Text {
+  evaluation = Evaluation.of(comparison.with_results_for(lab))
+  if lab == comparison.route.pilot { fail NoReport.is_pilot(lab) }
+  if evaluation.scored.is_empty() { fail NoReport.no_result(lab) }
+  write_report(lab, comparison.route.stays_at(lab), evaluation)
 }
 
-fn stays(lab: Lab, route: Route) -> List<Text> {
-  var lines = List<Text>()
-  for at, trip in route.trips {
-    if trip.to != lab { continue }
-    received = trip.received else continue
-    departure = if route.trips.get(at + 1) is some(next) {
-      "shipped {next.shipped}"
-    } else {
-      "still there"
-    }
-
-    lines.push("received {received}, {departure}")
+fn write_report(lab: Lab, stays: [Stay], evaluation: Evaluation) -> Text {
+  var text = "\nReport for {lab}\n"
+  for stay in stays {
+    departure = if stay.shipped is some(day) { "shipped {day}" } else { "still there" }
+    text += "  received {stay.received}, {departure}\n"
   }
 
-  lines
+  text += "\n" + score_text.describe_line(evaluation)
+  for scored in evaluation.scored { text += "\n" + describe_result(evaluation, scored) }
+  text
 }
 
 fn describe_result(evaluation: Evaluation, scored: Scored) -> Text {
@@ -83,4 +73,27 @@ fn budget(score: Score) -> Text {
   }
 
   unicode.format_table(rows, [:left, :right, :right, :right])
+}
+
+// Whoever else took part, and whatever they measured, a laboratory gets the same report, or the
+// same refusal.
+pub proof fn shows_nothing_of_others(lab: Lab, one: Comparison, other: Comparison) {
+  require one.start() == other.start()
+  require one.results_for(lab) == other.results_for(lab)
+  require one.route.stays_at(lab) == other.route.stays_at(lab)
+
+  claim if outcome(lab, one) returns first and outcome(lab, other) returns second {
+    first == second
+  }
+}
+
+type Outcome = written(Text) | too_few(TooFewRepeats) | refused(NoReport)
+
+fn outcome(lab: Lab, comparison: Comparison) -> Outcome {
+  :written(report(lab, comparison)) catch e {
+    match e {
+      TooFewRepeats(reason) => :too_few(reason)
+      NoReport(reason) => :refused(reason)
+    }
+  }
 }

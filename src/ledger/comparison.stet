@@ -100,3 +100,20 @@ pub fn Comparison.accept(edit self, entry: EntryNumber, measurement: Measurement
 
   @results.push(Reported { entry, measurement })
 }
+
+// Leaves out the results of every participant but `lab`.
+pub fn Comparison.with_results_for(self, lab: Lab) -> Comparison {
+  claim result.start() == @start() and result.route == @route
+  claim result.results == @results_for(lab)
+
+  results = @results.filter(reported => {
+    reported.measurement.lab == lab or reported.measurement.lab == @route.pilot
+  })
+
+  Comparison { ..self, results }
+}
+
+// A laboratory's own results, and the pilot's.
+pub spec fn Comparison.results_for(self, lab: Lab) -> [Reported] {
+  @results.filter(item => item.measurement.lab == lab or item.measurement.lab == @route.pilot)
+}

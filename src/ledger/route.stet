@@ -135,6 +135,31 @@ pub fn Route.holder(self, day: Date) -> Lab? {
   if trip.received is some(received) and received <= day { trip.to } else { none }
 }
 
+// From a receipt at a laboratory until the next shipment, if there has been one.
+pub data Stay { received: Date, shipped: Date? }
+
+pub fn Route.stays_at(self, lab: Lab) -> List<Stay> {
+  claim result == range_list(0, @trips.size).filter_map(at => @stay_after(at, lab))
+
+  var stays = List<Stay>()
+  for at, trip in @trips {
+    invariant stays == range_list(0, at).filter_map(done => @stay_after(done, lab))
+
+    if trip.to != lab { continue }
+    received = trip.received else continue
+    stays.push(Stay { received, shipped: @trips.get(at + 1)?.shipped })
+  }
+
+  stays
+}
+
+// The stay that a trip began, if it ended at `lab`.
+pub spec fn Route.stay_after(self, at: Int, lab: Lab) -> Stay? {
+  trip = try @trips.get(at)
+  if trip.to != lab { return none }
+  Stay { received: try trip.received, shipped: @trips.get(at + 1)?.shipped }
+}
+
 pub proof fn never_in_two_places(route: Route, day: Date, one: Lab, other: Lab) {
   claim if route.held(one, day) and route.held(other, day) { one == other }
 }

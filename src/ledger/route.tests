@@ -41,3 +41,13 @@ test "a receipt has to match a shipment" {
   route.receive("LNE", march(21))
   expect route.whereabouts() == :at("LNE", march(21))
 }
+
+test "a laboratory's stays are those that have begun" {
+  var route = round_trip()
+  first = Stay { received: march(8), shipped: march(12) }
+  route.ship("PTB", march(20))
+  expect route.stays_at("PTB") == [first]
+  route.receive("PTB", march(21))
+  expect route.stays_at("PTB") == [first, Stay { received: march(21), shipped: none }]
+  expect route.stays_at("LNE").is_empty()
+}
