@@ -92,6 +92,17 @@ pub fn point_of(measurement: Measurement, began: Date) -> Point {
 
 // Whether the pilot's repeats are all on one side of the day.
 pub fn Evaluation.is_extrapolated(self, day: F64) -> Bool {
+  // A day that's between two of the repeats, or is the day of one, is never marked.
+  claim every before in @repeats {
+    every after in @repeats {
+      if point_of(before.measurement, @began).day
+          <= day
+          <= point_of(after.measurement, @began).day {
+        not result
+      }
+    }
+  }
+
   @repeats.all(repeat => point_of(repeat.measurement, @began).day < day)
     or @repeats.all(repeat => point_of(repeat.measurement, @began).day > day)
 }

@@ -18,13 +18,18 @@ fn Comparison.hand_to(edit self, lab: Lab, day: Int) {
 
 // The artefact's true value is the day of the month.
 fn circulated() -> Comparison {
+  var comparison = unmeasured()
+  comparison.measure("NPL", [1], "1")
+  comparison.measure("NPL", [21, 22], "21.5")
+  comparison
+}
+
+fn unmeasured() -> Comparison {
   var comparison = Comparison.new(Start { artefact: "K", unit: "g", pilot: "NPL", date: march(1) })
   for (lab, day) in [("PTB", 2), ("LNE", 10), ("NPL", 20), ("NIM", 25)] {
     comparison.hand_to(lab, day)
   }
 
-  comparison.measure("NPL", [1], "1")
-  comparison.measure("NPL", [21, 22], "21.5")
   comparison
 }
 
@@ -38,6 +43,19 @@ test "each result meets the drift at the mean of its own dates" {
     == ["5.000000000", "20.000000000", "30.000000000"]
   expect evaluation.scored.map(item => item.score.passes()) == [true, false, true]
   expect evaluation.scored.map(item => evaluation.is_extrapolated(item.day)) == [false, false, true]
+}
+
+test "a result on the mean date of the pilot's first or last one isn't extrapolated" {
+  var comparison = unmeasured()
+  comparison.measure("NPL", [2, 22], "12")
+  comparison.measure("NPL", [1, 21, 23], "15")
+  for days in [[11, 12], [12, 12], [13, 14], [14, 16], [15, 16]] {
+    comparison.measure("LNE", days, "13")
+  }
+
+  evaluation = Evaluation.of(comparison)
+  expect evaluation.scored.map(item => evaluation.is_extrapolated(item.day))
+    == [true, false, false, false, true]
 }
 
 test "participants' results can't stand in for the pilot's" {

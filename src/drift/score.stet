@@ -91,7 +91,11 @@ pub fn Score.en(self) -> F64 {
   @deviation.value / @expanded_uncertainty()
 }
 
-pub fn Score.passes(self) -> Bool { @en().abs() <= 1.0 }
+pub fn Score.passes(self) -> Bool {
+  claim result == (-1.0 <= @en() <= 1.0)
+
+  @en().abs() <= 1.0
+}
 
 // No laboratory is held to a smaller uncertainty than its own, or than the fit's on its day.
 pub proof fn uncertainty_is_never_understated(point: Point, line: Line) {
