@@ -278,6 +278,26 @@ test "the drift and the scores match a calculation by hand" with scenarios {
   })
 }
 
+test "a residual is the pilot's result minus the line" with scenarios {
+  after(
+    [
+      start,
+      "result NPL --on 2020-03-02 --value 0 --uncertainty 1",
+      "result NPL --on 2020-03-03 --value 3 --uncertainty 1",
+      "result NPL --on 2020-03-04 --value 0 --uncertainty 1",
+    ],
+    () => {
+      expect output_of("drift").ends_with("""
+        entry   day  value  u  residual
+            2  0.00      0  1      -1.0
+            3  1.00      3  1       2.0
+            4  2.00      0  1      -1.0
+
+        """)
+    },
+  )
+}
+
 test "scores follow corrections, and earlier ones can be made again" with scenarios {
   after(circulation, () => {
     before = output_of("scores")
@@ -324,6 +344,96 @@ test "a report has one laboratory's results, with their uncertainty budgets" wit
     expect run("report NPL")
       == failure(1, "NPL is the pilot, whose results aren't scored (see `drift`)")
   })
+}
+
+// PTB gets the artefact a second time, and measures it on day 200.
+const second_visit: List<Text> = [
+  "ship PTB --on 2020-08-01",
+  "receive PTB --on 2020-08-03",
+  "result PTB --on 2020-09-18 --value 100.209 --uncertainty 0.001",
+]
+
+test "a report has all of a laboratory's stays and results" with scenarios {
+  after(circulation + second_visit, () => {
+    // In thousandths, the second deviation's uncertainty is sqrt(1 + 8 + 72).
+    lines = output_of("report PTB").lines()
+    expect lines.filter(
+      line => ["  received", "Entry", "  deviation", "  En"].any(label => line.starts_with(label))
+    )
+      == [
+        "  received 2020-03-08, shipped 2020-06-01",
+        "  received 2020-08-03, still there",
+        "Entry 5, measured on 2020-04-20, 2020-04-22 (day 50.00)",
+        "  deviation  0.0030 (u = 0.0030), U(k=2) = 0.0060",
+        "  En         0.50, pass",
+        "Entry 14, measured on 2020-09-18 (day 200.00)",
+        "  deviation  0.0090 (u = 0.0090), U(k=2) = 0.0180",
+        "  En         0.50, pass (extrapolated)",
+      ]
+  })
+}
+
+test "the status lists each trip from where the last one ended" with scenarios {
+  after(circulation + second_visit[..1], () => {
+    expect output_of("status").contains("""
+      from  to   shipped     received
+      NPL   PTB  2020-03-05  2020-03-08
+      PTB   NPL  2020-06-01  2020-06-03
+      NPL   LNE  2020-06-11  2020-06-12
+      LNE   PTB  2020-08-01  not yet
+      """)
+  })
+}
+
+test "every view as of an entry is what it was when that entry was the last" with scenarios {
+  view = each("status", "drift", "scores", "report PTB")
+  after([], () => {
+    var seen = List<CommandResult>()
+    for command in circulation + second_visit + [
+      "correct 5 --reason typo result PTB --on 2020-04-21 --value 100.051 --uncertainty 0.002",
+      "correct 1 --reason typo start --artefact R-71 --unit ohm --pilot NPL --on 2020-03-01",
+      "withdraw 8 --reason noisy",
+    ] {
+      _ = output_of(command)
+      seen.push(run(view))
+    }
+
+    for at, then in seen { expect run("{view} --as-of {at + 1}") == then }
+    for entry in [0, seen.size + 1] {
+      expect run("{view} --as-of {entry}") == failure(1, "there's no entry {entry}")
+    }
+  })
+}
+
+// The pilot's four results are 0, but for a pair on one day that are this far either side of it.
+// The Birge ratio is then that distance.
+table Scatter | distance: Str | level: Str        | words: Str {
+  less        | "0.5"         | "0.00 (u = 0.50)" | "Birge ratio 0.50"
+  expected    | "1"           | "0.00 (u = 0.50)" | "Birge ratio 1.00"
+  more        | "1.5"         | "0.00 (u = 0.75)" | "Birge ratio 1.50, which has widened both uncertainties"
+}
+
+test "the line's description says when scatter has widened its uncertainties" with scenarios {
+  scatter = each(Scatter.all)
+  after(
+    [
+      start,
+      "result NPL --on 2020-03-02 --value {scatter.distance} --uncertainty 1",
+      "result NPL --on 2020-03-02 --value -{scatter.distance} --uncertainty 1",
+      "result NPL --on 2020-03-04 --value 0 --uncertainty 1",
+      "result NPL --on 2020-03-03 --on 2020-03-05 --value 0 --uncertainty 1",
+      "ship PTB --on 2020-03-05",
+      "receive PTB --on 2020-03-08",
+      "result PTB --on 2020-03-08 --value 0 --uncertainty 1",
+    ],
+    () => {
+      for view in ["drift", "report PTB"] {
+        lines = output_of(view).lines()
+        expect lines.has("  level    {scatter.level} on day 1.00")
+        expect lines.has("  scatter  {scatter.words}")
+      }
+    },
+  )
 }
 
 // The same comparison as `circulation` to the pilot and to PTB, but not to anyone else.
