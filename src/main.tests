@@ -223,6 +223,11 @@ test "two commands at once act as if one ran after the other" with scenarios {
   after([start, repeat], () => check_concurrent(first, second, reads: ["book status"]))
 }
 
+test "of two starts at once, only one is recorded" with scenarios {
+  other = "book start --artefact K-4 --unit g --pilot LNE --on 2020-04-01"
+  after([], () => check_concurrent("book {start}", other, reads: ["book status"]))
+}
+
 test "a damaged or shortened log is reported, and is left as it is" (position: u16, is_cut: Bool)
     with scenarios {
   after([start, repeat], () => {

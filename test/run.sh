@@ -27,3 +27,20 @@ expect_exit 0 "$PROGRAM" book ship PTB --on 2020-03-05
 expect_exit 1 "$PROGRAM" book receive LNE --on 2020-03-08
 expect_exit 0 "$PROGRAM" book audit
 expect_text out 'Replayed 2 entries'
+
+# No view changes a file, and nobody else can read one.
+expect_exit 0 "$PROGRAM" book result NPL --on 2020-03-02 --value 1 --uncertainty 1
+expect_exit 0 "$PROGRAM" book result NPL --on 2020-03-03 --value 2 --uncertainty 1
+cksum book/* > before
+for view in status drift scores audit; do expect_exit 0 "$PROGRAM" book "$view"; done
+expect_exit 1 "$PROGRAM" book report PTB
+cksum book/* | diff before -
+test "$(ls -l book/* | cut -c1-10 | sort -u)" = "-rw-------"
+
+# An entry whose confirmation can't be printed is still recorded.
+if [ -w /dev/full ]; then
+  expect_exit 4 sh -c '"$PROGRAM" book receive PTB --on 2020-03-08 > /dev/full'
+  expect_text err 'the command was carried out, but its output was lost'
+  expect_exit 0 "$PROGRAM" book status
+  expect_text out 'has been at PTB since 2020-03-08'
+fi

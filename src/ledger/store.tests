@@ -6,10 +6,34 @@ with Fs, Disk, FileInfo, FileControl = FakeDisk.new()
 
 fn start() -> Entry { append("book", :record(:start(start_at_npl()))) }
 
+// Adds an entry to the log without asking the rules.
+fn forge(entry: Entry) {
+  var log = wal.open_blocking("book", log_name, _ => true)
+  log.append(json.encode(entry))
+  wal.ended(log)
+}
+
 test "replay gives the entries that were appended" {
   first = start()
   second = append("book", :record(:result(measured("NPL", [2, 3], "100.20"))))
   expect load("book").entries == [first, second]
+}
+
+test "an entry is stamped with the time that it was recorded" {
+  before = Clock.now()
+  expect before <= start().recorded_at <= Clock.now()
+}
+
+test "replay judges a date by when it was recorded, and not by today's clock" {
+  _ = start()
+  early = Entry {
+    number: 2,
+    recorded_at: march(2).start_of_day(),
+    change: :record(:result(measured("NPL", [9]))),
+  }
+
+  forge(early)
+  expect load("book") fails Trouble.bad_entry(2, "2026-03-09 is in the future")
 }
 
 test "a refused change leaves no entry" {
@@ -34,9 +58,7 @@ test "every entry reads back as it was written" (entry: Entry) {
 test "replay refuses an entry that breaks the rules, even if its checksum is right" {
   first = start()
   forged = Entry { ..first, number: 2, change: :record(:result(measured("PTB", [3]))) }
-  var log = wal.open_blocking("book", log_name, _ => true)
-  log.append(json.encode(forged))
-  wal.ended(log)
+  forge(forged)
   expect load("book") fails Trouble.bad_entry(
     2,
     "PTB didn't hold the artefact on 2026-03-03, when it was at NPL",
