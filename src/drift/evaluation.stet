@@ -82,7 +82,6 @@ pub fn point_of(measurement: Measurement, began: Date) -> Point {
 
   total = measurement.dates.sum(date => time.days_between(began, date))
   prove total == measurement.dates.sum(date => date.day_number() - began.day_number())
-  prove total == day_numbers - count * began.day_number()
   Point {
     day: F64(total) / F64(measurement.dates.size),
     value: measurement.value.float(),

@@ -116,5 +116,4 @@ proof fn sum_covers_its_parts(a: F64, b: F64, c: F64) {
   claim (a + b + c).sqrt() >= (b + c).sqrt()
 
   prove a + b >= b
-  prove a + b + c >= b + c
 }

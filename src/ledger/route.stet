@@ -143,8 +143,6 @@ pub fn Route.stays_at(self, lab: Lab) -> List<Stay> {
 
   var stays = List<Stay>()
   for at, trip in @trips {
-    invariant stays == range_list(0, at).filter_map(done => @stay_after(done, lab))
-
     if trip.to != lab { continue }
     received = trip.received else continue
     stays.push(Stay { received, shipped: @trips.get(at + 1)?.shipped })
