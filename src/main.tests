@@ -1,6 +1,7 @@
 // These tests run the real main on a simulated machine.
 import server/scenarios {
-  CommandResult, check_all_or_nothing, check_concurrent, read_file_bytes, run_command, write_file,
+  CommandResult, check_all_or_nothing, check_concurrent, move_clock, read_file_bytes, run_command,
+  write_file,
 }
 
 fn run(command: Str) -> CommandResult { run_command("book {command}") }
@@ -112,6 +113,15 @@ test "an audit shows a corrected entry as it was first recorded" with scenarios 
     expect audit.ends_with(
       "shipped to LNE on 2020-03-05\nReplayed 3 entries by the ledger's rules.\n"
     )
+  })
+}
+
+test "an audit shows when each entry was recorded" with scenarios {
+  after([start], () => {
+    move_clock(48h)
+    _ = output_of("ship PTB --on 2020-03-05")
+    lines = output_of("audit").lines()
+    expect lines[0].starts_with("1  2027-03-01T09:") and lines[1].starts_with("2  2027-03-03T09:")
   })
 }
 

@@ -16,6 +16,7 @@ internal fn fixed(value: F64, places: Int) -> Text {
 }
 
 expect rounded(100.001234, 0.00025) == "100.00123"
+expect rounded(1.0000001234567, 2.5e-12) == "1.0000001234567"
 expect rounded(1234.56, 250.0) == "1235"
 expect rounded(-0.0001, 0.1) == "0.00"
 expect rounded_uncertainty(0.001) == "0.0010"
