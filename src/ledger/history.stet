@@ -23,6 +23,8 @@ pub type History {
   // The comparison is just what the entries say: no fact is dropped or added, and no correction is
   // ignored.
   claim has_exactly(@comparison, standing_facts(@entries))
+
+  // `standing` is never out of date.
   claim @standing.entry_list() == standing_facts(@entries)
   claim every number, _ in @standing { number <= @entries.size }
   claim every number: EntryNumber {
@@ -66,6 +68,7 @@ pub fn History.new() -> History { History {} }
 
 pub fn History.next_number(self) -> EntryNumber { @entries.size + 1 }
 
+// Whether the fact could come next in the comparison, which is none until it's started.
 pub spec fn fits(state: Comparison?, fact: Fact) -> Bool {
   comparison = state else return fact is :start(_)
   match fact {
@@ -82,6 +85,7 @@ pub spec fn is_repeat(state: Comparison?, fact: Fact) -> Bool {
   any reported in results_of(state) { fact == :result(reported.measurement) }
 }
 
+// This doesn't use `earliest_zone` or `Fact.dates`, so that a slip in either is caught.
 pub spec fn has_begun_somewhere(fact: Fact, now: Moment) -> Bool {
   match fact {
     :start(start) => start.date.start_of_day() <= now + 14h
