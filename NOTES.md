@@ -13,6 +13,9 @@
    participant straight to another is accepted, since the ledger has to record what happened.
 5. **Who holds the artefact on the day that it's both shipped and received?** The sender, so that no
    date belongs to two laboratories.
+6. **May a participant learn how busy the ledger is?** Yes. A report has the numbers of its own entries
+   and of the last one, so that an auditor can make it again. They show how many other entries there
+   are, but not whose they are or what they say.
 
 ## Rules that must always hold
 1. The artefact is never in two places at once, and its trips never overlap.
@@ -23,6 +26,8 @@
 4. The uncertainty of my score includes the drift fit's contribution.
 5. A recorded entry is never reordered or changed. A correction is a new entry.
 6. An entry that was confirmed survives a crash, and replay gives the same ledger.
+7. My result stands as I gave it until an entry corrects or withdraws it.
+8. My report shows no other participant's name or result.
 
 ## Other rules that a user would notice
 - A laboratory holds the artefact from the day of its receipt through the day of the next shipment.
