@@ -91,6 +91,9 @@ pub fn point_of(measurement: Measurement, began: Date) -> Point {
 
 // Whether the pilot's repeats are all on one side of the day.
 pub fn Evaluation.is_extrapolated(self, day: F64) -> Bool {
+  claim if every repeat in @repeats { point_of(repeat.measurement, @began).day < day } { result }
+  claim if every repeat in @repeats { day < point_of(repeat.measurement, @began).day } { result }
+
   // A day that's between two of the repeats, or is the day of one, is never marked.
   claim every before in @repeats {
     every after in @repeats {
