@@ -293,6 +293,21 @@ test "the drift and the scores match a calculation by hand" with scenarios {
   })
 }
 
+test "a result that's exactly U from the drift passes" with scenarios {
+  value = each("100.044", "100.056")
+  correction = "result PTB --on 2020-04-21 --value {value} --uncertainty 0.001"
+  after(circulation + ["correct 5 --reason typo {correction}"], () => {
+    expect output_of("scores").contains("1.00  pass")
+    expect output_of("report PTB").contains("1.00, pass")
+  })
+}
+
+test "an uncertainty of exactly 1e-13 of the value is accepted" with scenarios {
+  after([start], () => {
+    expect run("result NPL --on 2020-03-02 --value 100 --uncertainty 1e-11").exit_code == 0
+  })
+}
+
 test "a residual is the pilot's result minus the line" with scenarios {
   after(
     [
