@@ -1,11 +1,11 @@
 #!/usr/bin/env python3
-"""Compares the printed scores with exact fractions, at the edges of the numbers' range."""
+"""Compares the scores and verdicts with exact fractions, at the edges of the numbers' range."""
 import datetime
 import math
 import os
 import random
 import subprocess
-from decimal import Decimal
+from decimal import Decimal, localcontext
 from fractions import Fraction
 
 BEGAN = datetime.date(2019, 1, 1)
@@ -20,7 +20,9 @@ def date(day):
     return BEGAN + datetime.timedelta(days=day)
 
 
-def exact_en(repeats, day, value, uncertainty):
+def exact_drift(repeats, day):
+    """Returns the line's value on the day, and its variance."""
+
     def total(term):
         return sum(term(x, y) / u**2 for x, y, u in repeats)
 
@@ -29,8 +31,22 @@ def exact_en(repeats, day, value, uncertainty):
     determinant = s * sxx - sx * sx
     a, b = (sxx * sy - sx * sxy) / determinant, (s * sxy - sx * sy) / determinant
     scale = max(1, total(lambda x, y: (y - a - b * x) ** 2) / (len(repeats) - 2))
-    variance = uncertainty**2 + scale * (sxx - 2 * day * sx + day * day * s) / determinant
-    return float(value - a - b * day) / (2 * math.sqrt(variance))
+    return a + b * day, scale * (sxx - 2 * day * sx + day * day * s) / determinant
+
+
+def exact_en(repeats, day, value, uncertainty):
+    drift, variance = exact_drift(repeats, day)
+    return float(value - drift) / (2 * math.sqrt(uncertainty**2 + variance))
+
+
+def value_with_en(en, repeats, day, uncertainty):
+    def decimal(fraction):
+        return Decimal(fraction.numerator) / fraction.denominator
+
+    drift, variance = exact_drift(repeats, day)
+    with localcontext() as context:
+        context.prec = 80
+        return decimal(drift) + Decimal(en) * 2 * decimal(uncertainty**2 + variance).sqrt()
 
 
 def check(book, nominal, least_uncertainty, decades):
@@ -64,6 +80,17 @@ def check(book, nominal, least_uncertainty, decades):
         expected = exact_en(repeats, *result)
         assert abs(float(row[7]) - expected) <= 0.007, (book, row, expected)
         assert run(book, f"report {row[1]}").count(f"En         {row[7]}, ") == 1
+
+    # However close a result is to the limit, its verdict says which side it's on.
+    inside, outside = "0." + "9" * 20, "1." + "0" * 19 + "1"
+    ens = [sign + en for en in ["0.8", "0.999", inside, outside, "1.001", "1.2"] for sign in "+-"]
+    uncertainty = 2 * Decimal(least_uncertainty)
+    for en in ens:
+        value = value_with_en(en, repeats, 35, Fraction(uncertainty))
+        run(book, f"result LAB0 --on {date(35)} --value {value} --uncertainty {uncertainty}")
+
+    verdicts = [line.split()[8] for line in run(book, "scores").splitlines()[-len(ens) :]]
+    assert verdicts == ["pass"] * 6 + ["FAIL"] * 6, (book, verdicts)
 
 
 check("ordinary", "10000.012", "0.0004", decades=1)

@@ -74,3 +74,65 @@ test "no other participant can move my score" (their_value: i32) {
   together.measure("LNE", [15], "{their_value}")
   expect Evaluation.of(together).scored[0].score == Evaluation.of(alone).scored[0].score
 }
+
+// A result's dates, and how many steps its value is from the drift and its uncertainty is.
+data Planned { days: List<Int>, steps_off: Int = 0, uncertainty: Int }
+
+// The pilot's results, and a result of LNE's whose deviation equals its expanded uncertainty.
+data Tie { repeats: List<Planned>, result: Planned }
+
+const ties: List<Tie> = [
+  // At the line's center, its variance is 16 / 2.
+  Tie {
+    repeats: [Planned { days: [1], uncertainty: 4 }, Planned { days: [23], uncertainty: 4 }],
+    result: Planned { days: [12], steps_off: 6, uncertainty: 1 },
+  },
+  // On the mean date of one of two repeats, here 15 1/3, the line has that repeat's uncertainty.
+  Tie {
+    repeats: [Planned { days: [1], uncertainty: 7 }, Planned { days: [1, 22, 23], uncertainty: 4 }],
+    result: Planned { days: [14, 15, 17], steps_off: 10, uncertainty: 3 },
+  },
+  // The Birge ratio is 8, so the variance at the line's center is 64 / 4.
+  Tie {
+    repeats: [
+      Planned { days: [1], steps_off: 8, uncertainty: 1 },
+      Planned { days: [1], steps_off: -8, uncertainty: 1 },
+      Planned { days: [23], uncertainty: 1 },
+      Planned { days: [22, 24], uncertainty: 1 },
+    ],
+    result: Planned { days: [12], steps_off: 10, uncertainty: 3 },
+  },
+]
+
+// Any level and rate of drift, in any unit.
+data Scale {
+  level: i32,
+  third_of_slope: i16,
+  step: Int where 1 <= it <= 999,
+  exponent: Int where -20 <= it <= 10,
+}
+
+// The nudge is far too small for a float to hold, and moves the value up by that many last digits.
+fn Scale.measurement(self, lab: Lab, plan: Planned, nudge: Int = 0) -> Measurement {
+  drift = Int(@level) + Int(@third_of_slope) * (3 * plan.days.sum() / plan.days.size)
+  digits = i128(drift + plan.steps_off * @step) * 1_000_000_000_000_000_000 + nudge
+  Measurement {
+    lab,
+    dates: plan.days.map(march),
+    value: Number("{digits}e{@exponent - 18}"),
+    uncertainty: Number("{plan.uncertainty * @step}e{@exponent}"),
+  }
+}
+
+test "a result passes up to its expanded uncertainty, and no further" (scale: Scale) {
+  tie = each(ties)
+  var comparison = unmeasured()
+  for repeat in tie.repeats { comparison.accept(1, scale.measurement("NPL", repeat)) }
+  for side in [-1, 1] {
+    plan = Planned { ..tie.result, steps_off: side * tie.result.steps_off }
+    for nudge in [-side, 0, side] { comparison.accept(1, scale.measurement("LNE", plan, nudge)) }
+  }
+
+  expect Evaluation.of(comparison).scored.map(item => item.score.passes())
+    == [true, true, false, true, true, false]
+}

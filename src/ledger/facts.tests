@@ -15,3 +15,10 @@ test "an uncertainty is positive, and large enough to compute with" {
   expect is_resolved(Number("1000"), Number("2e-10"))
   expect is_resolved(Number("0"), Number("1e-30"))
 }
+
+type Exponent = Int where -17 <= it <= 20
+
+test "an uncertainty that's exactly on its limit is enough" (digits: i32, exponent: Exponent) {
+  least = max(1, Int(digits).abs())
+  expect is_resolved(Number("{digits}e{exponent}"), Number("{least}e{exponent - 13}"))
+}
