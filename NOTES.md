@@ -50,5 +50,6 @@
 - A withdrawal is final, but the same fact can be recorded afresh.
 - Scores need results from the pilot on two different mean dates. A result whose mean date is outside
   the pilot's is still scored, and is marked as extrapolated.
-- The verdict is decided before rounding, so an En that's printed as 1.00 may fail.
+- The verdict is exact, for the numbers as they were written. So an En of exactly 1 passes, and one of
+  1.001 fails, though both are printed as 1.00.
 - The ledger's files are private to the user who made them. Give an auditor a copy of the whole folder.

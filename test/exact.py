@@ -84,7 +84,8 @@ def check(book, nominal, least_uncertainty, decades):
     # However close a result is to the limit, its verdict says which side it's on.
     inside, outside = "0." + "9" * 20, "1." + "0" * 19 + "1"
     ens = [sign + en for en in ["0.8", "0.999", inside, outside, "1.001", "1.2"] for sign in "+-"]
-    uncertainty = 2 * Decimal(least_uncertainty)
+    _, variance = exact_drift(repeats, 35)
+    uncertainty = Decimal(f"{float(least_uncertainty) + math.sqrt(variance):.1e}")
     for en in ens:
         value = value_with_en(en, repeats, 35, Fraction(uncertainty))
         run(book, f"result LAB0 --on {date(35)} --value {value} --uncertainty {uncertainty}")

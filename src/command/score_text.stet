@@ -68,6 +68,6 @@ internal fn scores(evaluation: Evaluation) -> Text {
 }
 
 internal fn verdict(evaluation: Evaluation, scored: Scored) -> Text {
-  word = if scored.score.passes() { "pass" } else { "FAIL" }
+  word = if scored.passes { "pass" } else { "FAIL" }
   if evaluation.is_extrapolated(scored.day) { "{word} (extrapolated)" } else { word }
 }

@@ -4,10 +4,11 @@ pub module
 import time { Date }
 import ledger/comparison { Comparison, Reported }
 import ledger/facts { Measurement }
+import ./close_call { ExactLine }
 import ./fit { Line, Point }
 import ./score { Score }
 
-pub data Scored { reported: Reported, day: F64, score: Score }
+pub data Scored { reported: Reported, day: F64, score: Score, passes: Bool }
 
 // Days are counted from `began`.
 pub type Evaluation {
@@ -58,15 +59,26 @@ pub fn Evaluation.of(comparison: Comparison) -> Evaluation {
     }
   }
 
+  // Only a close call is left to the exact arithmetic.
+  claim if succeeds {
+    every item in result.scored {
+      (if -0.9 <= item.score.en() <= 0.9 { item.passes })
+        and (if item.passes { -1.1 <= item.score.en() <= 1.1 })
+    }
+  }
+
   began = comparison.route.began
   pilot = comparison.route.pilot
   repeats = comparison.results.filter(reported => reported.measurement.lab == pilot)
   others = comparison.results.filter(reported => reported.measurement.lab != pilot)
   line = Line.fit(repeats.map(repeat => point_of(repeat.measurement, began)))
     else fail TooFewRepeats {}
+  exact_line = ExactLine.fit(repeats.map(repeat => repeat.measurement))
   scored = others.map(reported => {
     point = point_of(reported.measurement, began)
-    Scored { reported, day: point.day, score: Score.of(point, line) }
+    score = Score.of(point, line)
+    passes = score.clearly_passes() else exact_line.passes(reported.measurement)
+    Scored { reported, day: point.day, score, passes }
   })
 
   Evaluation { began, line, repeats, scored }

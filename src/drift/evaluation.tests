@@ -2,12 +2,12 @@ import ledger/facts { Lab, Movement, Number, Start }
 
 fn march(day: Int) -> Date { Date.of(2026, 3, day) else panic("March has no day {day}") }
 
-fn Comparison.measure(edit self, lab: Lab, days: [Int], value: Str) {
+fn Comparison.measure(edit self, lab: Lab, days: [Int], value: Str, uncertainty: Str = "0.01") {
   @accept(@results.size + 1, Measurement {
     lab,
     dates: days.map(march),
     value: Number(value),
-    uncertainty: Number("0.01"),
+    uncertainty: Number(uncertainty),
   })
 }
 
@@ -41,7 +41,7 @@ test "each result meets the drift at the mean of its own dates" {
   evaluation = Evaluation.of(comparison)
   expect evaluation.scored.map(item => item.score.reference.value.to_fixed(9))
     == ["5.000000000", "20.000000000", "30.000000000"]
-  expect evaluation.scored.map(item => item.score.passes()) == [true, false, true]
+  expect evaluation.scored.map(item => item.passes) == [true, false, true]
   expect evaluation.scored.map(item => evaluation.is_extrapolated(item.day)) == [false, false, true]
 }
 
@@ -73,6 +73,20 @@ test "no other participant can move my score" (their_value: i32) {
   var together = copy alone
   together.measure("LNE", [15], "{their_value}")
   expect Evaluation.of(together).scored[0].score == Evaluation.of(alone).scored[0].score
+}
+
+test "a result fails beyond twice the deviation's uncertainty, on either side" {
+  // The level is known to 4, so with the laboratory's 3, the expanded uncertainty is exactly 10.
+  var comparison = unmeasured()
+  for day in [1, 1, 23, 23] { comparison.measure("NPL", [day], "0", "8") }
+  sign = each("-", "+")
+  for value in ["9.99", "10", "10.000001", "10.01"] {
+    comparison.measure("LNE", [12], "{sign}{value}", "3")
+  }
+
+  scored = Evaluation.of(comparison).scored
+  expect scored.map(item => item.passes) == [true, true, false, false]
+  expect scored[1].score.en().abs() == 1.0
 }
 
 // A result's dates, and how many steps its value is from the drift and its uncertainty is.
@@ -133,6 +147,28 @@ test "a result passes up to its expanded uncertainty, and no further" (scale: Sc
     for nudge in [-side, 0, side] { comparison.accept(1, scale.measurement("LNE", plan, nudge)) }
   }
 
-  expect Evaluation.of(comparison).scored.map(item => item.score.passes())
+  expect Evaluation.of(comparison).scored.map(item => item.passes)
     == [true, true, false, true, true, false]
+}
+
+type Small = Int where 1 <= it <= 9
+data Repeat { is_late: Bool, value: Small, uncertainty: Small }
+
+test "the exact line and the one in floats agree, away from the limit" (repeats: List<Repeat>) {
+  var comparison = circulated()
+  for at, repeat in repeats {
+    day = if repeat.is_late { 21 + at % 5 } else { 1 + at % 2 }
+    comparison.measure("NPL", [day], "{day}.0{repeat.value}", "0.0{repeat.uncertainty}")
+  }
+
+  for step in 0..80 {
+    comparison.measure("LNE", [11, 12], "{11_400 + 4 * step}e-3")
+  }
+
+  evaluation = Evaluation.of(comparison)
+  exact_line = ExactLine.fit(evaluation.repeats.map(repeat => repeat.measurement))
+  for Scored { reported, score, .. } in evaluation.scored {
+    if (score.en().abs() - 1.0).abs() < 1e-9 { continue }
+    expect exact_line.passes(reported.measurement) == (score.en().abs() < 1.0)
+  }
 }

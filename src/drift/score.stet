@@ -91,10 +91,10 @@ pub fn Score.en(self) -> F64 {
   @deviation.value / @expanded_uncertainty()
 }
 
-pub fn Score.passes(self) -> Bool {
-  claim result == (-1.0 <= @en() <= 1.0)
-
-  @en().abs() <= 1.0
+// Returns none if En is near 1 or -1. The margin is far more than rounding moves it.
+pub fn Score.clearly_passes(self) -> Bool? {
+  size = @en().abs()
+  if size <= 0.9 { true } else if size <= 1.1 { none } else { false }
 }
 
 // No laboratory is held to a smaller uncertainty than its own, or than the fit's on its day.

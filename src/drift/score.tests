@@ -19,19 +19,10 @@ test "a score combines the laboratory's uncertainty with the line's" {
     == [1.0, -1.0, -5.0]
 }
 
-test "a result fails beyond twice the deviation's uncertainty, on either side" {
-  sign = each(-1.0, 1.0)
-  expect Score.of(Point { day: 0.0, value: sign * 9.99, uncertainty: 3.0 }, rising()).passes()
-  expect not Score.of(Point { day: 0.0, value: sign * 10.01, uncertainty: 3.0 }, rising()).passes()
-}
-
-test "an En of exactly 1 passes, and one that only prints as 1.00 fails" {
-  // The level is known to 4, so with the laboratory's 3, the expanded uncertainty is exactly 10.
-  level = fitted([0.0, 0.0, 10.0, 10.0].map(day => Point { day, value: 0.0, uncertainty: 8.0 }))
-  sign = each(-1.0, 1.0)
-  at_limit = Score.of(Point { day: 5.0, value: sign * 10.0, uncertainty: 3.0 }, level)
-  expect at_limit.en() == sign and at_limit.passes()
-  expect not Score.of(Point { day: 5.0, value: sign * 10.000001, uncertainty: 3.0 }, level).passes()
+test "an En that's near 1 or -1 is left undecided" {
+  (value, verdict) = each((8.99, some(true)), (9.01, none), (10.99, none), (11.01, some(false)))
+  point = Point { day: 0.0, value: each(-1.0, 1.0) * value, uncertainty: 3.0 }
+  expect Score.of(point, rising()).clearly_passes() == verdict
 }
 
 test "a laboratory that's right on its own day isn't blamed for the drift" (day: i16) {

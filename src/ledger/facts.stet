@@ -40,9 +40,11 @@ pub data Measurement { lab: Lab, dates: Dates, value: Number, uncertainty: Numbe
     "the uncertainty has to be at least 1e-30, and at least 1e-13 of the value"
 
 // Scores are computed in floats of about 16 digits. With a smaller uncertainty, their rounding
-// would show in the score.
+// would show in the score. The second limit leaves room for its own rounding, so that an
+// uncertainty that's exactly on it is accepted.
 pub fn is_resolved(value: Number, uncertainty: Number) -> Bool {
-  uncertainty.float() >= 1e-30 and uncertainty.float() >= 1e-13 * value.float().abs()
+  least = 1e-13 * value.float().abs() * (1.0 - 4.0 * F64.epsilon())
+  uncertainty.float() >= 1e-30 and uncertainty.float() >= least
 }
 
 pub type Fact = start(Start) | shipment(Movement) | receipt(Movement) | result(Measurement)

@@ -1,0 +1,64 @@
+// Exact arithmetic on fractions of any size.
+import big { Integer, Nat }
+import decimal
+import ledger/facts { Number }
+
+// It isn't kept in lowest terms, since reducing a long one would cost more than all the rest.
+internal type Fraction { numerator: Integer, denominator: Nat } where not denominator.is_zero()
+
+internal fn Fraction.whole(n: Int) -> Fraction {
+  Fraction { numerator: Integer.from_int(n), denominator: Nat.from_u64(1) }
+}
+
+// A number that's too small for a float, such as 1e-999999999, counts as 0 here as it does there.
+internal fn Fraction.of(number: Number) -> Fraction {
+  if number.float() == 0.0 { return Fraction.whole(0) }
+  written = decimal.split(Text(number)) else panic("a Number is a decimal")
+  (digits, exponent) = written.significant()
+  magnitude = Nat.parse_decimal(digits, digits.size) else panic("these are digits")
+  ten = Nat.from_u64(10)
+  Fraction {
+    numerator: Integer.from_sign_and_magnitude(
+      written.is_negative,
+      magnitude.mul(ten.pow(max(0, exponent))),
+    ),
+    denominator: ten.pow(max(0, -exponent)),
+  }
+}
+
+// The result is over the least common denominator, which keeps a long sum's from growing.
+internal fn Fraction.plus(self, other: Fraction) -> Fraction {
+  common = @denominator.gcd(other.denominator)
+  mine = @denominator.div_rem(common)?.quotient else panic("a denominator isn't 0")
+  theirs = other.denominator.div_rem(common)?.quotient else panic("a denominator isn't 0")
+  Fraction {
+    numerator: @numerator.mul(theirs.to_integer()).add(other.numerator.mul(mine.to_integer())),
+    denominator: @denominator.mul(theirs),
+  }
+}
+
+internal fn Fraction.minus(self, other: Fraction) -> Fraction {
+  @plus(Fraction { ..other, numerator: other.numerator.neg() })
+}
+
+internal fn Fraction.times(self, other: Fraction) -> Fraction {
+  Fraction {
+    numerator: @numerator.mul(other.numerator),
+    denominator: @denominator.mul(other.denominator),
+  }
+}
+
+internal fn Fraction.squared(self) -> Fraction { @times(self) }
+
+internal fn Fraction.inverse(self) -> Fraction {
+  require not @numerator.is_zero()
+
+  Fraction {
+    numerator: Integer.from_sign_and_magnitude(@numerator.negative, @denominator),
+    denominator: @numerator.magnitude,
+  }
+}
+
+internal fn Fraction.is_at_most(self, other: Fraction) -> Bool {
+  @minus(other).numerator.sign() <= 0
+}
