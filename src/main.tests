@@ -92,6 +92,25 @@ test "the pilot's results count as the pilot's, however its name is typed" with 
   )
 }
 
+test "the pilot is still the pilot when its name is pasted with a no-break space" with scenarios {
+  pasted = "'TÜBİTAK\u{a0}UME'"
+  after(
+    [
+      "start --artefact R-17 --unit ohm --pilot 'TÜBİTAK UME' --on 2020-03-02",
+      "result 'TÜBİTAK UME' --on 2020-03-02 --value 1 --uncertainty 1",
+      "result 'TÜBİTAK UME' --on 2020-03-03 --value 1 --uncertainty 1",
+      "ship PTB --on 2020-03-05",
+      "receive PTB --on 2020-03-08",
+      "ship {pasted} --on 2020-04-01",
+      "receive {pasted} --on 2020-04-03",
+      "result {pasted} --on 2020-04-04 --value 1 --uncertainty 1",
+    ],
+    () => {
+      expect output_of("drift").contains("fitted to 3 results from the pilot")
+    },
+  )
+}
+
 test "a comparison whose start was withdrawn can be started afresh" with scenarios {
   after([start, "withdraw 1 --reason 'wrong folder'"], () => {
     for command in ["status", "ship PTB --on 2020-03-05"] {
