@@ -1,4 +1,5 @@
 // These tests run the real main on a simulated machine.
+import random { Rng }
 import server/scenarios {
   CommandResult, check_all_or_nothing, check_concurrent, move_clock, read_file_bytes, run_command,
   write_file,
@@ -109,6 +110,60 @@ test "the pilot is still the pilot when its name is pasted with a no-break space
       expect output_of("drift").contains("fitted to 3 results from the pilot")
     },
   )
+}
+
+// Ways to type a character that a reader would take for the same one.
+fn look_alikes(char: Char) -> List<Text> {
+  match char {
+    ' ' => [" ", "  ", "\u{a0}", "\u{2009}", " \u{3000}"]
+    '-' => ["-", "\u{2010}", "\u{2011}", "\u{2013}"]
+    'I' => ["I", "i", "İ", "ı", "Ｉ"]
+    'Ü' => ["Ü", "ü", "U\u{308}"]
+    else => ["{char}", "{char.lower_ascii()}"]
+  }
+}
+
+const invisible: List<Text> = ["\u{ad}", "\u{200b}", "\u{2060}", "\u{feff}"]
+
+fn retyped(name: Str, edit rng: Rng) -> Text {
+  var text = ""
+  for char in name.chars {
+    if rng.below(8) == 0 { text.add(invisible[rng.below(invisible.size)]) }
+    text.add(rng.choice(look_alikes(char)) else panic("a character looks like itself"))
+  }
+
+  text
+}
+
+test "once a laboratory is in the ledger, any name that reads the same means it" (seed: u32)
+    with scenarios {
+  (pilot, participant) = ("TÜBITAK UME", "NMI-A")
+  var rng = random.new(seed)
+  after([], () => {
+    for command in [
+      "start --artefact R-17 --unit ohm --pilot '{pilot}' --on 2020-03-02",
+      "ship '{participant}' --on 2020-03-05",
+    ] {
+      expect run_command("plain {command}").exit_code == 0 and run(command).exit_code == 0
+    }
+
+    for (command, lab) in [
+      ("result LAB --on 2020-03-02 --value 1 --uncertainty 1", pilot),
+      ("receive LAB --on 2020-03-08", participant),
+      ("result LAB --on 2020-03-09 --value 2 --uncertainty 1", participant),
+      ("ship LAB --on 2020-03-10", pilot),
+      ("receive LAB --on 2020-03-11", pilot),
+      ("result LAB --on 2020-03-12 --value 3 --uncertainty 1", pilot),
+      ("correct 1 --reason a start --artefact R --unit g --pilot LAB --on 2020-03-01", pilot),
+      ("correct 2 --reason b ship LAB --on 2020-03-04", participant),
+      ("correct 4 --reason c receive LAB --on 2020-03-07", participant),
+      ("correct 5 --reason d result LAB --on 2020-03-08 --value 4 --uncertainty 1", participant),
+      ("report LAB", participant),
+    ] {
+      expect output_of(command.replace("LAB", "'{retyped(lab, edit rng)}'"))
+        == run_command("plain {command.replace("LAB", "'{lab}'")}").stdout
+    }
+  })
 }
 
 test "a comparison whose start was withdrawn can be started afresh" with scenarios {
