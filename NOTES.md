@@ -34,7 +34,9 @@
 - Shipments and receipts are recorded in the order that they happened. A result may come at any time.
 - A date is refused until it has begun somewhere in the world.
 - A shipment is refused if a standing result has a later date. Correct or withdraw that result first.
-- A laboratory's name is kept in capitals, so `ptb` and `PTB` are the same one.
+- A laboratory's name is kept in capitals, and as it was first spelled. A later name means the same
+  laboratory if it differs only in case, invisible characters, the kind or number of spaces, the kind of
+  dash, the width of letters, or the dot on a Turkish İ.
 - A laboratory may have several results, and each is scored alone. The pilot's aren't scored.
 - A result that's the same as a standing one in every field is refused, so a command can safely be run
   again after a crash.

@@ -79,8 +79,7 @@ pub Correcting is cli.Cli { replacement as "COMMAND" }
 pub Withdrawing is cli.Cli
 pub Viewing is cli.Cli { as_of as "--as-of ENTRY" }
 
-// A name has one spelling in the ledger, or a repeat by "npl" wouldn't count as one by the pilot
-// "NPL".
+// A new name is kept in capitals. One that the ledger already has is matched in ledger/spelling.
 internal fn lab_named(typed: Label) -> Lab { unicode.upper(unicode.name_key(typed)) }
 
 internal fn Starting.fact(self) -> Fact {

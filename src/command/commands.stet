@@ -5,6 +5,7 @@ import drift/evaluation { Evaluation }
 import ledger/comparison { Comparison }
 import ledger/facts { Change, Correction }
 import ledger/history { Refusal }
+import ledger/spelling { known_as }
 import ledger/store
 import ./arguments { Command, Viewing, lab_named }
 import ./entry_text
@@ -29,8 +30,9 @@ pub fn run(folder: Path, command: Command) -> Text {
       view(folder, viewing, comparison => score_text.drift(Evaluation.of(comparison)))
     :scores(viewing) =>
       view(folder, viewing, comparison => score_text.scores(Evaluation.of(comparison)))
-    :report(lab, viewing) =>
-      view(folder, viewing, comparison => report_text.report(lab_named(lab), comparison))
+    :report(lab, viewing) => view(folder, viewing, comparison => {
+      report_text.report(known_as(lab_named(lab), comparison.route), comparison)
+    })
     :audit => entry_text.audit(store.load(folder))
   }
 }

@@ -9,6 +9,7 @@ import tasks
 import server/wal
 import ./facts { Change, Entry }
 import ./history { History }
+import ./spelling { respelled, says_the_same }
 
 const log_name = "entries"
 
@@ -51,12 +52,15 @@ pub fn load(folder: Path) -> History {
   replay.history
 }
 
-// Records the change as the next entry, and returns that once it's safe on disk.
+// Records the change as the next entry, with its laboratory's name as the ledger spells it, and
+// returns that once it's safe on disk.
 pub fn append(folder: Path, change: Change) -> Entry {
   // Only an entry that the rules have accepted is written.
   claim before save(saved) { last History.append(_, saved) returned _ }
   claim never uses wal.write except [save]
-  claim if succeeds { save(result) returned _ and result.change == change }
+  claim if succeeds {
+    save(result) returned _ and says_the_same(result.change, change)
+  }
 
   is_start = change is :record(:start(_))
   if is_start {
@@ -74,7 +78,12 @@ pub fn append(folder: Path, change: Change) -> Entry {
   }
 
   log.disable_checkpoints()
-  entry = Entry { number: replay.history.next_number(), recorded_at: Clock.now(), change }
+  entry = Entry {
+    number: replay.history.next_number(),
+    recorded_at: Clock.now(),
+    change: respelled(change, replay.history.comparison?.route),
+  }
+
   with wal.Wal = edit log {
     tasks.cancel_when(
       () => {
