@@ -1,8 +1,8 @@
 // These tests run the real main on a simulated machine.
 import random { Rng }
 import server/scenarios {
-  CommandResult, check_all_or_nothing, check_concurrent, move_clock, read_file_bytes, run_command,
-  write_file,
+  CommandResult, check_all_or_nothing, check_concurrent, move_clock, power_loss, read_file_bytes,
+  run_command, write_file,
 }
 
 fn run(command: Str) -> CommandResult { run_command("book {command}") }
@@ -299,6 +299,18 @@ table Writing | command: Str {
 test "whatever fails, an entry is recorded once or not at all" with scenarios {
   command = each(Writing.all).command
   after([start, repeat], () => check_survives_failures(command))
+}
+
+test "an entry that an audit shows after a kill survives a power loss" with scenarios {
+  after([start, repeat], () => {
+    simulate(replay: "crash(Disk.sync_yielding, 1)", () => {
+      _ = run_command(Writing.ship.command)
+    })
+
+    seen = output_of("audit")
+    power_loss()
+    expect seen.contains("shipped to PTB") and output_of("audit") == seen
+  })
 }
 
 test "two commands at once act as if one ran after the other" with scenarios {

@@ -79,3 +79,25 @@ test "the next write replaces a lost spare file, and keeps the entries" {
   expect start() fails Refused { .. }
   expect load("book").entries == [first]
 }
+
+test "a repeat isn't refused as recorded, if the disk may yet lose the first try" {
+  first = start()
+  change = Change.record(:result(measured("NPL", [2])))
+  var log = wal.open_existing("book", log_name, _ => true)
+  with wal.Wal = edit log {
+    _ = wal.write(json.encode(Entry { ..first, number: 2, change }))
+  }
+
+  Disk.kill_process()
+  Disk.failing_syncs = 1
+  expect io.sync("book/{log_name}.0") fails io.Error { .. }
+
+  // There's no room for the copy that would make the log safe again.
+  room = Disk.free_bytes
+  Disk.free_bytes = 0
+  expect append("book", change) fails Trouble.unconfirmed(_)
+
+  Disk.free_bytes = room
+  Disk.restart(0)
+  expect append("book", change).number == 2
+}
