@@ -313,6 +313,16 @@ test "an entry that an audit shows after a kill survives a power loss" with scen
   })
 }
 
+test "whatever fails, the next command says nothing that a power loss can undo" with scenarios {
+  command = each(Writing.all).command
+  after([start, repeat], () => {
+    simulate(() => { _ = run_command(command) })
+    seen = output_of("status")
+    power_loss()
+    expect output_of("status") == seen
+  })
+}
+
 test "two commands at once act as if one ran after the other" with scenarios {
   first = each(Writing.all).command
   second = each(Writing.ship.command, Writing.measure.command, "book status")

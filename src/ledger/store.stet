@@ -58,6 +58,10 @@ pub fn append(folder: Path, change: Change) -> Entry {
   // Only an entry that the rules have accepted is written.
   claim before save(saved) { last History.append(_, saved) returned _ }
   claim never uses wal.write except [save]
+
+  // A refusal speaks of the earlier entries, so it's only given once they're safe on disk.
+  claim if fails Refused(_) { wal.wait_synced(_) returned true }
+
   claim if succeeds {
     save(result) returned _ and says_the_same(result.change, change)
   }
