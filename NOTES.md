@@ -16,6 +16,9 @@
 6. **May a participant learn how busy the ledger is?** Yes. A report has the numbers of its own entries
    and of the last one, so that an auditor can make it again. They show how many other entries there
    are, but not whose they are or what they say.
+7. **May a view repair the ledger?** No, so that an auditor's copy is never changed. It only syncs the
+   files. That leaves a gap: after a disk has failed a sync, a view may show the unconfirmed entry, which
+   a power loss can still take away. The next recording command closes it, even one that's refused.
 
 ## Rules that must always hold
 1. The artefact is never in two places at once, and its trips never overlap.
@@ -40,6 +43,8 @@
 - A laboratory may have several results, and each is scored alone. The pilot's aren't scored.
 - A result that's the same as a standing one in every field is refused, so a command can safely be run
   again after a crash.
+- If the disk didn't confirm an entry, run the same command again. It either records the entry or is
+  refused because the entry is there, and in both cases the entry is then safe.
 - A date that's given twice in one result counts twice toward its mean date.
 - Numbers are kept as they were written. They can't exceed 1e30 in size, and an uncertainty has to be at
   least 1e-30, and 1e-13 of its value, or rounding would show in the scores. For a finer result, record

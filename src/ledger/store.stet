@@ -20,7 +20,7 @@ pub type Trouble =
   | no_ledger
   | file_lost
   | bad_entry(number: Int, reason: Text)
-  | unconfirmed(number: Int)
+  | unconfirmed
   | disk(reason: Text)
 
 pub Trouble is Shown {
@@ -29,8 +29,7 @@ pub Trouble is Shown {
       :no_ledger => "there's no ledger in that folder"
       :file_lost => "one of the ledger's files is missing"
       :bad_entry(number, reason) => "entry {number} can't be replayed: {reason}"
-      :unconfirmed(number) =>
-        "the disk didn't confirm entry {number}, so run `audit` to see whether it was recorded"
+      :unconfirmed => "the disk didn't confirm the last entry, so run this again once it's working"
       :disk(reason) => reason
     }
   }
@@ -38,9 +37,10 @@ pub Trouble is Shown {
 
 // Replays the ledger without changing any file.
 pub fn load(folder: Path) -> History {
-  claim never uses files except [files.read, take_turn]
+  claim never uses files except [files.read, take_turn, io.sync]
 
   _turn = take_turn(folder, is_reader: true)
+  sync_log(folder)
   var replay = Replay {}
   wal.read(folder, log_name, record => replay.add(record)) catch e {
     if e.cause is not :missing { fail replay.trouble(e) }
@@ -91,6 +91,7 @@ pub fn append(folder: Path, change: Change) -> Entry {
   with wal.Wal = edit log {
     tasks.cancel_when(
       () => {
+        if not wal.wait_synced(wal.last_seq()) { fail Trouble.unconfirmed }
         replay.history.append(entry) catch e { fail Refused { reason: "{e}" } }
         save(entry)
       },
@@ -111,7 +112,17 @@ fn save(entry: Entry) {
     fail Trouble.disk("the entry couldn't be written: {e}")
   }
 
-  if not wal.wait_synced(record) { fail Trouble.unconfirmed(entry.number) }
+  if not wal.wait_synced(record) { fail Trouble.unconfirmed }
+}
+
+// A writer that was killed may have left an entry that reads back, but isn't on the disk yet.
+fn sync_log(folder: Path) {
+  for half in 0..2 {
+    io.sync("{folder}/{log_name}.{half}") catch e {
+      // An auditor's copy may be on a disk that can't be written, and so has nothing to sync.
+      if e.reason is not (:read_only | :unsupported | :invalid) { fail Trouble.disk("{e}") }
+    }
+  }
 }
 
 // The log's own lock would turn a second writer away, and doesn't keep readers from seeing an entry

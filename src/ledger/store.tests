@@ -1,3 +1,4 @@
+import file_details
 import system { FakeDisk }
 import ./facts { Movement }
 import ./samples { march, measured, start_at_npl }
@@ -82,7 +83,9 @@ test "the next write replaces a lost spare file, and keeps the entries" {
 
 test "a repeat isn't refused as recorded, if the disk may yet lose the first try" {
   first = start()
-  change = Change.record(:result(measured("NPL", [2])))
+
+  // It reaches a new block of the disk, which writing it again can't mend after a failed sync.
+  change = Change.record(:result(measured("NPL", List.filled(400, 2))))
   var log = wal.open_existing("book", log_name, _ => true)
   with wal.Wal = edit log {
     _ = wal.write(json.encode(Entry { ..first, number: 2, change }))
@@ -95,9 +98,26 @@ test "a repeat isn't refused as recorded, if the disk may yet lose the first try
   // There's no room for the copy that would make the log safe again.
   room = Disk.free_bytes
   Disk.free_bytes = 0
-  expect append("book", change) fails Trouble.unconfirmed(_)
+  expect append("book", change) fails Trouble.unconfirmed
 
   Disk.free_bytes = room
   Disk.restart(0)
   expect append("book", change).number == 2
+}
+
+test "an auditor can read a copy that can't be written" {
+  first = start()
+  folder = io.Folder.open_to_edit("book")
+  for name in io.list_names("book") { file_details.set_metadata(folder, name, mode: 0x100) }
+  file_details.set_metadata(folder, mode: 0x140)
+  expect load("book").entries == [first]
+
+  Disk.sync_yielding.answer_next(:failed(each(:read_only, :unsupported, :invalid)))
+  expect load("book").entries == [first]
+}
+
+test "a ledger isn't shown if it can't be synced" {
+  _ = start()
+  Disk.sync_yielding.answer_next(:failed(:other))
+  expect load("book") fails Trouble.disk(_)
 }
