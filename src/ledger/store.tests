@@ -121,3 +121,9 @@ test "a ledger isn't shown if it can't be synced" {
   Disk.sync_yielding.answer_next(:failed(:other))
   expect load("book") fails Trouble.disk(_)
 }
+
+test "a ledger that has lost its first file isn't said not to be there" {
+  _ = start()
+  io.remove("book/{log_name}.0")
+  expect append("book", :record(:result(measured("NPL", [2])))) fails Trouble.disk(_)
+}
