@@ -2,7 +2,7 @@
 import random { Rng }
 import server/scenarios {
   CommandResult, check_all_or_nothing, check_concurrent, move_clock, power_loss, read_file_bytes,
-  run_command, write_file,
+  remove_file, run_command, write_file,
 }
 
 fn run(command: Str) -> CommandResult { run_command("book {command}") }
@@ -344,6 +344,28 @@ test "a damaged or shortened log is reported, and is left as it is" (position: u
     expect run("audit").exit_code == 3
     expect run("ship PTB --on 2020-03-05").exit_code == 3
     expect read_file_bytes("book/entries.0") == log
+  })
+}
+
+test "whichever file is lost, the ledger goes on whole or is said to be damaged" with scenarios {
+  was_killed = each(false, true)
+  lost = each("0", "1", "end")
+  after([start, repeat], () => {
+    // Recovery moves the entries from entries.0 to entries.1.
+    if was_killed {
+      simulate(replay: "crash(Disk.sync_yielding, 1)", () => { _ = run("withdraw 2 --reason x") })
+    }
+
+    _ = output_of("result NPL --on 2020-03-04 --value 1 --uncertainty 1")
+    before = output_of("audit").lines()
+    remove_file("book/entries.{lost}")
+    shipping = run("ship PTB --on 2020-03-05")
+    if lost == (if was_killed { "1" } else { "0" }) {
+      expect shipping.exit_code == 3 and shipping.stderr.contains("restore a backup")
+    } else {
+      expect shipping.stdout == "entry {before.size}: shipped to PTB on 2020-03-05\n"
+      expect output_of("audit").lines().starts_with(before[..before.size - 1])
+    }
   })
 }
 
