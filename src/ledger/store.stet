@@ -72,7 +72,11 @@ pub fn append(folder: Path, change: Change) -> Entry {
   }
 
   _turn = take_turn(folder, is_reader: false)
-  if not is_start and not has_file(folder, "{log_name}.0") { fail Trouble.no_ledger }
+  if not has_file(folder, "{log_name}.0") and not has_file(folder, "{log_name}.1") {
+    // Opening would make an empty log, and leave no sign that there had been another.
+    if has_file(folder, "{log_name}.end") { fail Trouble.file_lost }
+    if not is_start { fail Trouble.no_ledger }
+  }
 
   // A `BlockingLog` would be simpler, but it's never closed. Closing notes the log's length, and
   // without that a ledger that had lost its last entries would look whole.

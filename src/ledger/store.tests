@@ -1,6 +1,6 @@
 import file_details
 import system { FakeDisk }
-import ./facts { Movement }
+import ./facts { Fact, Movement }
 import ./samples { march, measured, start_at_npl }
 
 with Fs, Disk, FileInfo, FileControl = FakeDisk.new()
@@ -126,4 +126,12 @@ test "a ledger that has lost its first file isn't said not to be there" {
   _ = start()
   io.remove("book/{log_name}.0")
   expect append("book", :record(:result(measured("NPL", [2])))) fails Trouble.disk(_)
+}
+
+test "a ledger that has lost both files isn't replaced by an empty one" {
+  _ = start()
+  for half in 0..2 { io.remove("book/{log_name}.{half}") }
+  fact = each(Fact.start(start_at_npl()), Fact.result(measured("NPL", [2])))
+  expect append("book", :record(fact)) fails Trouble.file_lost
+  expect load("book") fails Trouble.file_lost
 }
