@@ -19,6 +19,11 @@
 7. **May a view repair the ledger?** No, so that an auditor's copy is never changed. It only syncs the
    files. That leaves a gap: after a disk has failed a sync, a view may show the unconfirmed entry, which
    a power loss can still take away. The next recording command closes it, even one that's refused.
+8. **Should the participants be declared beforehand?** They aren't, so any new name is a new laboratory.
+   If the artefact is shipped back to a mistyped pilot, such as NLP for NPL, the results under that name
+   are scored and left out of the drift. Only the extra rows in `scores` show it.
+9. **Is 100.0 the same result as 100.00?** No, since numbers are compared as they were written. So a
+   pilot's result that's entered again with other digits counts twice in the fit.
 
 ## Rules that must always hold
 1. The artefact is never in two places at once, and its trips never overlap.
@@ -48,7 +53,7 @@
 - A date that's given twice in one result counts twice toward its mean date.
 - Numbers are kept as they were written. They can't exceed 1e30 in size, and an uncertainty has to be at
   least 1e-30, and 1e-13 of its value, or rounding would show in the scores. For a finer result, record
-  differences from a nominal value.
+  differences from a nominal value. A value below about 1e-323 in size counts as 0.
 - A correction names the original entry, even if that was corrected before, and gives all of its fields
   again. Results keep their original numbers in tables and reports.
 - A correction or a withdrawal is refused if another standing entry would become wrong. So movements can
