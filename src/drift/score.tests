@@ -37,16 +37,34 @@ fn Sample.point(self) -> Point {
   Point { day: F64(@day), value: F64(@value), uncertainty: F64(@uncertainty) / 4.0 }
 }
 
-// The textbook solution of the normal equations, with its covariance, and with no duals.
 test "scores agree with the normal equations" (repeats: List<Sample>, lab: Sample) {
+  expect_agrees(repeats, lab)
+}
+
+test "so does one that's far from two close and very unequal days" {
+  sure = Sample { day: 38, value: 1, uncertainty: 1 }
+  repeats = [sure, Sample { day: 39, value: 2, uncertainty: 35 }, sure]
+  lab = Sample { day: 1, value: 1, uncertainty: 1 }
+  line = fitted(repeats.map(repeat => repeat.point()))
+  expect (Score.of(lab.point(), line).reference.value + 36.0).abs() <= 1e-12
+  expect_agrees(repeats, lab)
+}
+
+// The textbook solution of the normal equations, with its covariance, and with no duals.
+fn expect_agrees(repeats: [Sample], lab: Sample) {
   points = repeats.map(repeat => repeat.point())
   line = Line.fit(points) else {
     expect Set.of(repeats.map(repeat => repeat.day)).size < 2
     return
   }
 
+  // Days are counted from a whole one near the middle, or the determinant would cancel.
+  weights = points.map(point => point.uncertainty.powi(-2))
+  origin = (points.sum(point => point.day * point.uncertainty.powi(-2)) / weights.sum()).round()
+  shifted = points.map(point => Point { ..point, day: point.day - origin })
+
   var s = 0.0, sx = 0.0, sy = 0.0, sxx = 0.0, sxy = 0.0
-  for Point { day, value, uncertainty } in points {
+  for Point { day, value, uncertainty } in shifted {
     weight = 1.0 / (uncertainty * uncertainty)
     s += weight
     sx += weight * day
@@ -59,13 +77,13 @@ test "scores agree with the normal equations" (repeats: List<Sample>, lab: Sampl
   a = (sxx * sy - sx * sxy) / determinant
   b = (s * sxy - sx * sy) / determinant
   var chi_squared = 0.0
-  for point in points {
+  for point in shifted {
     chi_squared += ((point.value - a - b * point.day) / point.uncertainty).powi(2)
   }
 
   scale = if points.size > 2 { max(1.0, chi_squared / F64(points.size - 2)) } else { 1.0 }
 
-  Point { day, value, uncertainty } = lab.point()
+  Point { day, value, uncertainty } = Point { ..lab.point(), day: F64(lab.day) - origin }
   fit_variance = scale * (sxx - 2.0 * day * sx + day * day * s) / determinant
   variance = uncertainty * uncertainty + fit_variance
   score = Score.of(lab.point(), line)
