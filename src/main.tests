@@ -420,6 +420,60 @@ test "a result that's exactly U from the drift passes" with scenarios {
   })
 }
 
+// The build that compared numbers as text wrote this ledger. It's `circulation` as far as entry 8,
+// with PTB's value as 100.056. Entry 9 says what entry 8 does, with 100.1 for 100.100.
+const retyped_pair = embed "../test/retyped_pair/"
+
+fn with_retyped_pair(scene: fn()) {
+  after([], () => {
+    for (name, contents) in retyped_pair { write_file("book/{name}", contents) }
+    scene()
+  })
+}
+
+fn last_repeat(value: Str, uncertainty: Str = "0.004") -> Text {
+  "result NPL --on 2020-06-10 --value {value} --uncertainty {uncertainty}"
+}
+
+test "a ledger that has a result twice gives the scores that it gave, and goes on" with scenarios {
+  with_retyped_pair(() => {
+    scores = """
+      R-17, piloted by NPL, as of entry 9. Unit: ohm.
+
+      entry  lab    day    value     drift  deviation  U(k=2)    En  verdict
+          5  PTB  50.00  100.056  100.0500     0.0060  0.0053  1.13  FAIL
+
+      """
+    expect output_of("scores") == scores
+    for command in [
+      "ship LNE --on 2020-06-11",
+      last_repeat("100.101"),
+      "correct 2 --reason typo result NPL --on 2020-03-03 --value 100.001 --uncertainty 0.004",
+      "correct 4 --reason typo receive PTB --on 2020-03-09",
+      "withdraw 5 --reason noisy",
+    ] {
+      _ = output_of(command)
+    }
+
+    expect output_of("scores --as-of 9") == scores
+    expect output_of("audit").ends_with("Replayed 14 entries by the ledger's rules.\n")
+  })
+}
+
+test "either of such a pair can be withdrawn, or corrected to something different" with scenarios {
+  entry = each(8, 9)
+  is_withdrawn = each(false, true)
+  with_retyped_pair(() => {
+    if is_withdrawn {
+      _ = output_of("withdraw {entry} --reason twice")
+      expect output_of("scores").contains("1.00  pass")
+    } else {
+      _ = output_of("correct {entry} --reason typo {last_repeat("100.102")}")
+      expect output_of("status").contains("{entry}  NPL  100.102")
+    }
+  })
+}
+
 test "an uncertainty of exactly 1e-13 of the value is accepted" with scenarios {
   after([start], () => {
     expect run("result NPL --on 2020-03-02 --value 100 --uncertainty 1e-11").exit_code == 0

@@ -1,0 +1,2 @@
+
+4280124895 1477 10 1 15
