@@ -420,6 +420,39 @@ test "a result that's exactly U from the drift passes" with scenarios {
   })
 }
 
+fn last_repeat(value: Str, uncertainty: Str = "0.004") -> Text {
+  "result NPL --on 2020-06-10 --value {value} --uncertainty {uncertainty}"
+}
+
+test "a repeat that's retyped with other digits is refused, and fails nobody" with scenarios {
+  retyped_repeat = each(last_repeat("100.1"), last_repeat("100.100", "4e-3"))
+  after(circulation[..8].map(command => command.replace("100.053", "100.056")), () => {
+    expect run(retyped_repeat) == failure(1, "entry 8 already says that")
+    expect output_of("scores").contains("1.00  pass")
+  })
+}
+
+test "a result's numbers can be rewritten, but never into a second copy of it" with scenarios {
+  result = "result NPL --on 2020-03-02"
+  repeated = failure(1, "entry 2 already says that")
+  after([start], () => {
+    expect output_of("{result} --value 100.100 --uncertainty 0.004")
+      == "entry 2: NPL measured 100.100 (u = 0.004) on 2020-03-02\n"
+    expect run("{result} --value 100.1 --uncertainty 4e-3") == repeated
+    expect output_of(
+      "correct 2 --reason 'as certified' {result} --value 100.1000 --uncertainty 0.0040"
+    )
+      == "entry 3: corrects entry 2 (as certified): NPL measured 100.1000 (u = 0.0040) on 2020-03-02\n"
+    expect output_of("{result} --value 100.10000000000000000001 --uncertainty 0.004")
+      == "entry 4: NPL measured 100.10000000000000000001 (u = 0.004) on 2020-03-02\n"
+    expect run("correct 4 --reason rounded {result} --value 1.001e2 --uncertainty 0.004")
+      == repeated
+    expect run("{result} --value +100.100 --uncertainty 0.004") == repeated
+    expect output_of("{result} --value 100.1 --uncertainty 0.0041")
+      == "entry 5: NPL measured 100.1 (u = 0.0041) on 2020-03-02\n"
+  })
+}
+
 // The build that compared numbers as text wrote this ledger. It's `circulation` as far as entry 8,
 // with PTB's value as 100.056. Entry 9 says what entry 8 does, with 100.1 for 100.100.
 const retyped_pair = embed "../test/retyped_pair/"
@@ -429,10 +462,6 @@ fn with_retyped_pair(scene: fn()) {
     for (name, contents) in retyped_pair { write_file("book/{name}", contents) }
     scene()
   })
-}
-
-fn last_repeat(value: Str, uncertainty: Str = "0.004") -> Text {
-  "result NPL --on 2020-06-10 --value {value} --uncertainty {uncertainty}"
 }
 
 test "a ledger that has a result twice gives the scores that it gave, and goes on" with scenarios {
