@@ -1,4 +1,5 @@
-import ./facts { Change, Movement, Start }
+import random { Rng }
+import ./facts { Change, Movement, Number, Start }
 import ./samples { march, measured, start_at_npl }
 
 fn History.record(edit self, fact: Fact, at: Moment = march(31).start_of_day()) {
@@ -52,6 +53,66 @@ test "a result isn't recorded twice" {
   history.record(:result(measured("NPL", [2])))
   expect history.record(:result(measured("NPL", [2]))) fails Refusal.already_recorded(2)
   history.record(:result(measured("NPL", [2], "100.3")))
+}
+
+// The number 0.`digits` times 10 to the `exponent`.
+data Drawn { is_negative: Bool, digits: Text, exponent: Int }
+
+fn drawn(edit rng: Rng, is_negative: Bool) -> Drawn {
+  var digits = "{1 + rng.below(9)}"
+  for _ in 0..rng.below(40) { digits.add_int(rng.below(10)) }
+  Drawn { is_negative, digits, exponent: rng.below(9) - 4 }
+}
+
+// Writes it with any sign, any zeros at either end, and the point anywhere.
+fn Drawn.written(self, edit rng: Rng) -> Number {
+  sign = if @is_negative { "-" } else { ["", "+"][rng.below(2)] }
+  leading = rng.below(4)
+  digits = "0".repeat(leading) + @digits + "0".repeat(rng.below(4))
+  point = rng.below(digits.size + 1)
+  tail = if point == digits.size and rng.below(2) == 0 { "" } else { ".{digits[point..]}" }
+  exponent = @exponent + leading - point
+  power = if exponent == 0 { "" } else { "{["e", "E"][rng.below(2)]}{exponent}" }
+  Number("{sign}{digits[..point]}{tail}{power}")
+}
+
+// Numbers that differ from it in just the size, or in a digit that no float has room for.
+fn Drawn.neighbors(self) -> List<Drawn> {
+  [
+    Drawn { ..self, exponent: @exponent + 1 },
+    Drawn { ..self, digits: @digits + "0".repeat(20) + "1" },
+  ]
+}
+
+fn written_result(edit rng: Rng, value: Drawn, uncertainty: Drawn) -> Fact {
+  :result(Measurement {
+    ..measured("NPL", [2]),
+    value: value.written(edit rng),
+    uncertainty: uncertainty.written(edit rng),
+  })
+}
+
+test "a result is a repeat exactly when its numbers are equal, however they're written" (
+  seed: u32,
+) {
+  var rng = random.new(seed), history = started()
+  is_negative = rng.below(2) == 0
+  value = drawn(edit rng, is_negative)
+  uncertainty = drawn(edit rng, is_negative: false)
+  different = [(value, uncertainty), (Drawn { ..value, is_negative: not is_negative }, uncertainty)]
+    + value.neighbors().map(other => (other, uncertainty))
+    + uncertainty.neighbors().map(other => (value, other))
+
+  for at, (v, u) in different {
+    entry = at + 2
+    history.record(written_result(edit rng, v, u))
+    expect history.record(written_result(edit rng, v, u)) fails Refusal.already_recorded(entry)
+  }
+
+  for at, (v, u) in different[1..] {
+    entry = at + 3
+    expect history.correct(2, written_result(edit rng, v, u)) fails Refusal.already_recorded(entry)
+  }
 }
 
 fn round_trip() -> History {

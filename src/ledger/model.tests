@@ -1,10 +1,12 @@
 // Compares the history with a slow model, which judges every proposed ledger from scratch by
 // walking through the calendar.
 import random { Rng }
-import ./facts { Change, Correction, Entry, Fact, Lab, Label, Movement, Start }
+import ./facts {
+  Change, Correction, Dates, Entry, Fact, Lab, Label, Measurement, Movement, Number, Start,
+}
 import ./comparison { Comparison }
 import ./history { History }
-import ./samples { march, measured, start_at_npl }
+import ./samples { march, start_at_npl }
 
 type Facts = List<(Int, Fact)>
 
@@ -37,6 +39,26 @@ fn model_holder(facts: Facts, day: Int) -> Lab? {
   holder
 }
 
+// Each row is one number, in several spellings. So the model needn't read a number to compare it.
+const values: List<List<Text>> = [
+  ["100.1", "+100.100", "1.001e2"],
+  ["100.10000000000000000001", "10010000000000000000001E-20"],
+  ["0", "-0.0", "1e-999"],
+]
+
+const uncertainties: List<List<Text>> = [["0.004", "4e-3", ".0040"], ["0.04"]]
+
+fn share_a_row(rows: [List<Text>], one: Number, other: Number) -> Bool {
+  rows.any(row => row.has(Text(one)) and row.has(Text(other)))
+}
+
+fn is_copy(fact: Fact, original: Measurement) -> Bool {
+  fact is :result(result)
+    and (result.lab, result.dates) == (original.lab, original.dates)
+    and share_a_row(values, result.value, original.value)
+    and share_a_row(uncertainties, result.uncertainty, original.uncertainty)
+}
+
 fn is_possible(facts: Facts) -> Bool {
   start = start_of(facts) else return facts.is_empty()
   if facts.count(((_, fact)) => fact is :start(_)) > 1 { return false }
@@ -51,7 +73,7 @@ fn is_possible(facts: Facts) -> Bool {
   for (_, fact) in facts {
     :result(result) = fact else continue
     if result.dates.any(date => model_holder(facts, date.day) != result.lab) { return false }
-    if facts.count(((_, other)) => other == fact) > 1 { return false }
+    if facts.count(((_, other)) => is_copy(other, result)) > 1 { return false }
   }
 
   true
@@ -95,6 +117,20 @@ fn random_start(edit rng: Rng, near: Int) -> Fact {
   })
 }
 
+fn random_number(edit rng: Rng, rows: [List<Text>]) -> Number {
+  row = rows[rng.below(rows.size)]
+  Number(row[rng.below(row.size)])
+}
+
+fn random_result(edit rng: Rng, lab: Lab, dates: Dates) -> Fact {
+  :result(Measurement {
+    lab,
+    dates,
+    value: random_number(edit rng, values),
+    uncertainty: random_number(edit rng, uncertainties),
+  })
+}
+
 fn random_fact(edit rng: Rng, near: Int) -> Fact {
   if rng.below(16) == 0 { return random_start(edit rng, near) }
   lab = labs[rng.below(3)]
@@ -102,13 +138,20 @@ fn random_fact(edit rng: Rng, near: Int) -> Fact {
   match rng.below(4) {
     0 => :shipment(Movement { lab, date: march(day) })
     1 => :receipt(Movement { lab, date: march(day) })
-    2 => :result(measured(lab, [day]))
-    else => :result(measured(lab, [day + 1, day]))
+    2 => random_result(edit rng, lab, [march(day)])
+    else => random_result(edit rng, lab, [march(day + 1), march(day)])
   }
 }
 
-fn random_replacement(edit rng: Rng, was: Fact) -> Fact? {
+// It has the laboratory and the dates of a standing result, so only its numbers can set it apart.
+fn random_rival(edit rng: Rng, facts: Facts) -> Fact? {
+  some((_, :result(standing))) = rng.choice(facts) else return none
+  random_result(edit rng, standing.lab, standing.dates)
+}
+
+fn random_replacement(edit rng: Rng, was: Fact, facts: Facts) -> Fact? {
   if rng.below(8) == 0 { return none }
+  if was is :result(_) and random_rival(edit rng, facts) is some(rival) { return rival }
   near = was.dates()[0].day
   if was is :start(_) and rng.below(4) > 0 { return random_start(edit rng, near) }
   random_fact(edit rng, near)
@@ -120,9 +163,14 @@ fn random_change(edit rng: Rng, facts: Facts, next_number: Int) -> Change {
   if rng.below(2) == 0 and rng.choice(facts) is some((number, was)) {
     // Some name an entry that's withdrawn, is itself a correction, or doesn't exist.
     entry = if rng.below(16) == 0 { rng.below(next_number + 1) } else { number }
-    return :correct(Correction { entry, reason: "a slip", fact: random_replacement(edit rng, was) })
+    return :correct(Correction {
+      entry,
+      reason: "a slip",
+      fact: random_replacement(edit rng, was, facts),
+    })
   }
 
+  if rng.below(4) == 0 and random_rival(edit rng, facts) is some(rival) { return :record(rival) }
   :record(random_fact(edit rng, movements(facts).last()?.1.date.day else 2))
 }
 
