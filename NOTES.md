@@ -22,8 +22,6 @@
 8. **Should the participants be declared beforehand?** They aren't, so any new name is a new laboratory.
    If the artefact is shipped back to a mistyped pilot, such as NLP for NPL, the results under that name
    are scored and left out of the drift. Only the extra rows in `scores` show it.
-9. **Is 100.0 the same result as 100.00?** No, since numbers are compared as they were written. So a
-   pilot's result that's entered again with other digits counts twice in the fit.
 
 ## Rules that must always hold
 1. The artefact is never in two places at once, and its trips never overlap.
@@ -36,6 +34,8 @@
 6. An entry that was confirmed survives a crash, and replay gives the same ledger.
 7. My result stands as I gave it until an entry corrects or withdraws it.
 8. My report shows no other participant's name or result.
+9. No result that I record or correct comes to count twice, however I write its numbers.
+10. Every ledger that opened before still opens, with the same scores.
 
 ## Other rules that a user would notice
 - A laboratory holds the artefact from the day of its receipt through the day of the next shipment.
@@ -46,8 +46,16 @@
   laboratory if it differs only in case, invisible characters, the kind or number of spaces, the kind of
   dash, the width of letters, or the dot on a Turkish İ.
 - A laboratory may have several results, and each is scored alone. The pilot's aren't scored.
-- A result that's the same as a standing one in every field is refused, so a command can safely be run
-  again after a crash.
+- Two results are the same if they have the same laboratory and dates, and their values and their
+  uncertainties are equal as numbers. So 100.0, +100.00 and 1e2 are one number, and so are 0, -0.0 and a
+  value that counts as 0. Other numbers that differ in any digit, however far along, are different.
+- A new or corrected result that's the same as another standing one is refused, with "entry N already
+  says that" for the lowest such entry. So a command can safely be run again after a crash.
+- A correction may just change how its own result's numbers are written, since reports print them as
+  written. One that changes nothing at all is refused.
+- An older ledger may have the same result twice, in two spellings. Both count until one is withdrawn, or
+  corrected to something different. Until then neither can just be spelled another way, since the
+  corrected result would count twice.
 - If the disk didn't confirm an entry, run the same command again. It either records the entry or is
   refused because the entry is there, and in both cases the entry is then safe.
 - A date that's given twice in one result counts twice toward its mean date.

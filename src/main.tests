@@ -220,6 +220,8 @@ test "a refused correction says why, and records nothing" with scenarios {
       ("withdraw 4 --reason x", "entry 4 is itself a correction, so name the original, entry 3"),
       ("withdraw 1 --reason x", "entry 2 would then be wrong: the comparison hasn't been started"),
       ("correct 2 --reason x ship PTB --on 2020-03-05", "entry 2 is a result, and has to stay one"),
+      ("correct 3 --reason x {repeat}", "entry 3 has been withdrawn"),
+      ("correct 1 --reason x {repeat}", "entry 1 is a start, and has to stay one"),
       ("correct 2 --reason x {repeat}", "entry 2 already says that"),
       (
         "correct 2 --reason x result NPL --on 9999-12-31 --value 1 --uncertainty 1",
@@ -327,6 +329,13 @@ test "two commands at once act as if one ran after the other" with scenarios {
   first = each(Writing.all).command
   second = each(Writing.ship.command, Writing.measure.command, "book status")
   after([start, repeat], () => check_concurrent(first, second, reads: ["book status"]))
+}
+
+test "of two spellings of a result at once, only one is recorded" with scenarios {
+  result = Writing.measure.command
+  after([start, repeat], () => {
+    check_concurrent(result, result.replace("100.3", "100.30"), reads: ["book status"])
+  })
 }
 
 test "of two starts at once, only one is recorded" with scenarios {
@@ -500,6 +509,25 @@ test "either of such a pair can be withdrawn, or corrected to something differen
       _ = output_of("correct {entry} --reason typo {last_repeat("100.102")}")
       expect output_of("status").contains("{entry}  NPL  100.102")
     }
+  })
+}
+
+test "a result that such a pair already has is refused, by the lowest other entry" with scenarios {
+  with_retyped_pair(() => {
+    for (command, entry) in [
+      (last_repeat("100.1"), 8),
+      (last_repeat("100.10"), 8),
+      ("correct 2 --reason x {last_repeat("100.1")}", 8),
+      ("correct 9 --reason x {last_repeat("100.10")}", 8),
+      ("correct 8 --reason x {last_repeat("100.10")}", 9),
+      ("correct 9 --reason unchanged {last_repeat("100.1")}", 9),
+    ] {
+      expect run(command) == failure(1, "entry {entry} already says that")
+    }
+
+    _ = output_of("withdraw 8 --reason twice")
+    expect run(last_repeat("100.100")) == failure(1, "entry 9 already says that")
+    _ = output_of("correct 9 --reason 'as certified' {last_repeat("100.100")}")
   })
 }
 

@@ -1,7 +1,6 @@
 // Exact arithmetic on fractions of any size.
 import big { Integer, Nat }
-import decimal
-import ledger/facts { Number }
+import ledger/facts { ExactValue, Number }
 
 // It isn't kept in lowest terms, since reducing a long one would cost more than all the rest.
 internal type Fraction { numerator: Integer, denominator: Nat } where not denominator.is_zero()
@@ -10,16 +9,14 @@ internal fn Fraction.whole(n: Int) -> Fraction {
   Fraction { numerator: Integer.from_int(n), denominator: Nat.from_u64(1) }
 }
 
-// A number that's too small for a float, such as 1e-999999999, counts as 0 here as it does there.
 internal fn Fraction.of(number: Number) -> Fraction {
-  if number.float() == 0.0 { return Fraction.whole(0) }
-  written = decimal.split(Text(number)) else panic("a Number is a decimal")
-  (digits, exponent) = written.significant()
+  ExactValue { is_negative, digits, exponent } = number.exact()
+  if digits.is_empty() { return Fraction.whole(0) }
   magnitude = Nat.parse_decimal(digits, digits.size) else panic("these are digits")
   ten = Nat.from_u64(10)
   Fraction {
     numerator: Integer.from_sign_and_magnitude(
-      written.is_negative,
+      is_negative,
       magnitude.mul(ten.pow(max(0, exponent))),
     ),
     denominator: ten.pow(max(0, -exponent)),

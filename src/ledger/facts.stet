@@ -1,6 +1,7 @@
 // The things that the coordinator records.
 pub module
 
+import decimal
 import json { Json }
 import time { Date }
 import unicode
@@ -26,6 +27,21 @@ pub type Number = distinct Text
 
 pub fn Number.float(self) -> F64 { Text(self).to_float() else panic("a Number is a number") }
 
+// `digits` times 10 to the `exponent`. There's no zero at either end of `digits`, so equal numbers
+// have equal fields.
+pub data ExactValue { is_negative: Bool, digits: Text, exponent: Int }
+
+// A number that's too small for a float, such as 1e-999999999, counts as 0 here as it does there.
+pub fn Number.exact(self) -> ExactValue {
+  if @float() == 0.0 {
+    return ExactValue { is_negative: false, digits: "", exponent: 0 }
+  }
+
+  written = decimal.split(Text(self)) else panic("a Number is a decimal")
+  (digits, exponent) = written.significant()
+  ExactValue { is_negative: written.is_negative, digits, exponent }
+}
+
 // The days on which measurements were made.
 pub type Dates = List<Date> where it.size > 0, "needs at least one date"
 
@@ -45,6 +61,14 @@ pub data Measurement { lab: Lab, dates: Dates, value: Number, uncertainty: Numbe
 pub fn is_resolved(value: Number, uncertainty: Number) -> Bool {
   least = 1e-13 * value.float().abs() * (1.0 - 4.0 * F64.epsilon())
   uncertainty.float() >= 1e-30 and uncertainty.float() >= least
+}
+
+// Whether two results differ in nothing but how their numbers are written, which `==` would count.
+pub fn Measurement.is_same_as(self, other: Measurement) -> Bool {
+  @lab == other.lab
+    and @dates == other.dates
+    and @value.exact() == other.value.exact()
+    and @uncertainty.exact() == other.uncertainty.exact()
 }
 
 pub type Fact = start(Start) | shipment(Movement) | receipt(Movement) | result(Measurement)

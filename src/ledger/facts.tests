@@ -9,6 +9,12 @@ test "a number is finite, and keeps its spelling" {
   expect Number("-2.50e-7").float() == -0.00000025
 }
 
+test "a zero has no sign, and a number that's too small for a float is one" {
+  zero = each("-0.0", "+.0", "0e99999999999999999999", "1e-999", "-1e-99999999999999999999")
+  expect Number(zero).exact() == Number("0").exact()
+  expect Number("5e-324").exact() != Number(each("0", "-5e-324", "6e-324")).exact()
+}
+
 test "an uncertainty is positive, and large enough to compute with" {
   expect not is_resolved(Number("0"), Number(each("0", "-0.1", "1e-31", "1e-999")))
   expect not is_resolved(Number(each("1000", "-1000")), Number("9e-11"))

@@ -1,10 +1,10 @@
 // The ledger in memory: every entry in order, and the comparison that they add up to. A new entry
-// and a replayed one pass through the same rules.
+// has to pass the same rules as a replayed one, and one more.
 pub module
 
 import time { Date }
 import ./comparison { Comparison, Reported }
-import ./facts { Correction, Entry, EntryNumber, Fact, Lab, Measurement }
+import ./facts { Change, Correction, Entry, EntryNumber, Fact, Lab, Measurement }
 import ./meaning {
   Numbered, corrected, has_exactly, itinerary_in, itinerary_of, last_word, measurement_in,
   redirected, results_in, results_of, standing_facts,
@@ -82,6 +82,11 @@ pub spec fn fits(state: Comparison?, fact: Fact) -> Bool {
 }
 
 pub spec fn is_repeat(state: Comparison?, fact: Fact) -> Bool {
+  :result(measurement) = fact else return false
+  any reported in results_of(state) { reported.measurement.is_same_as(measurement) }
+}
+
+pub spec fn is_verbatim_repeat(state: Comparison?, fact: Fact) -> Bool {
   any reported in results_of(state) { fact == :result(reported.measurement) }
 }
 
@@ -94,6 +99,7 @@ pub spec fn has_begun_somewhere(fact: Fact, now: Moment) -> Bool {
   }
 }
 
+// Adds a new entry.
 pub fn History.append(edit self, entry: Entry) {
   // A new fact is accepted unless there's one of these reasons not to.
   claim if entry.change is :record(fact) {
@@ -111,10 +117,32 @@ pub fn History.append(edit self, entry: Entry) {
   claim if succeeds { @entries == old @entries + [entry] }
   claim if fails { identical(self, old self) }
 
+  @check_counts_once(entry.change)
+  @replay(entry)
+}
+
+// Adds an entry that was recorded earlier. An older ledger may have one result twice, with its
+// numbers written in two ways, and still has to open. So this only refuses a verbatim repeat.
+pub fn History.replay(edit self, entry: Entry) {
+  claim if entry.change is :record(fact) {
+    succeeds
+      == (entry.number == (old @entries).size + 1
+        and has_begun_somewhere(fact, entry.recorded_at)
+        and fits(old @comparison, fact)
+        and not is_verbatim_repeat(old @comparison, fact))
+  }
+
+  claim if succeeds and entry.change is :correct(correction) and correction.fact is some(fact) {
+    has_begun_somewhere(fact, entry.recorded_at)
+  }
+
+  claim if succeeds { @entries == old @entries + [entry] }
+  claim if fails { identical(self, old self) }
+
   if entry.number != @next_number() { fail Refusal.out_of_sequence(@next_number()) }
   match entry.change {
     :record(fact) => {
-      @check_is_new(fact)
+      @check_is_not_verbatim(fact)
       check_has_happened(fact, entry.recorded_at)
       apply(edit @comparison, entry.number, fact)
       @standing[entry.number] = fact
@@ -137,7 +165,7 @@ pub fn History.as_of(self, last: EntryNumber) -> History {
   if not (1 <= last <= @entries.size) { fail Refusal.no_such_entry(last) }
   var earlier = History.new()
   for entry in @entries[..last] {
-    earlier.append(entry) catch _ { panic("these entries were accepted before") }
+    earlier.replay(entry) catch _ { panic("these entries were accepted before") }
   }
 
   earlier
@@ -145,8 +173,30 @@ pub fn History.as_of(self, last: EntryNumber) -> History {
 
 // A command may be run again after a crash, and a result that counted twice would bias the fit. The
 // route refuses a repeated movement by itself.
-fn History.check_is_new(self, fact: Fact) {
-  claim fails == is_repeat(@comparison, fact)
+fn History.check_counts_once(self, change: Change) {
+  match change {
+    :record(:result(measurement)) => @check_has_no_copy(@next_number(), measurement)
+    :correct(Correction { entry, fact: some(:result(measurement)), .. }) => {
+      // `standing_after` refuses the rest, which name no standing result or change nothing.
+      if @standing.get(entry) is some(:result(was)) and was != measurement {
+        @check_has_no_copy(entry, measurement)
+      }
+    }
+    else => {}
+  }
+}
+
+// A result isn't a copy of its own entry, so a correction may just write its numbers another way.
+fn History.check_has_no_copy(self, own: EntryNumber, measurement: Measurement) {
+  for number, known in @standing {
+    if number != own and known is :result(other) and other.is_same_as(measurement) {
+      fail Refusal.already_recorded(number)
+    }
+  }
+}
+
+fn History.check_is_not_verbatim(self, fact: Fact) {
+  claim fails == is_verbatim_repeat(@comparison, fact)
 
   if fact is not :result(_) { return }
   for number, known in @standing {
@@ -186,7 +236,7 @@ fn History.standing_after(self, correction: Correction) -> Standing {
 
   if fact.kind() != was.kind() { fail Refusal.other_kind(number, was.kind()) }
   if fact == was { fail Refusal.already_recorded(number) }
-  @check_is_new(fact)
+  @check_is_not_verbatim(fact)
   standing[number] = fact
   if fact is :shipment(shipment) { redirect_receipt(edit standing, number, shipment.lab) }
   standing

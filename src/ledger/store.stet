@@ -145,7 +145,7 @@ fn has_file(folder: Path, name: Str) -> Bool {
 type Replay { history: History = History.new(), refusal: Text? = none }
 
 fn Replay.add(edit self, record: [u8]) -> Bool {
-  @history.append(json.decode_strict<Entry>(record)) catch e {
+  @history.replay(json.decode_strict<Entry>(record)) catch e {
     @refusal = "{e}"
     return false
   }

@@ -66,6 +66,13 @@ test "replay refuses an entry that breaks the rules, even if its checksum is rig
   )
 }
 
+test "replay refuses a result that's repeated verbatim, which no build has recorded" {
+  _ = start()
+  second = append("book", :record(:result(measured("NPL", [2]))))
+  forge(Entry { ..second, number: 3 })
+  expect load("book") fails Trouble.bad_entry(3, "entry 2 already says that")
+}
+
 test "a log that has lost a file isn't taken for an empty one" {
   _ = start()
   io.remove("book/{log_name}.0")
