@@ -6,8 +6,8 @@ import time { Date }
 import ./comparison { Comparison, Reported }
 import ./facts { Change, Correction, Entry, EntryNumber, Fact, Lab, Measurement }
 import ./meaning {
-  Numbered, corrected, has_exactly, itinerary_in, itinerary_of, last_word, measurement_in,
-  redirected, results_in, results_of, standing_facts,
+  Numbered, corrected, count_twice, has_exactly, itinerary_in, itinerary_of, last_word,
+  measurement_in, redirected, results_in, results_of, same_result, standing_facts,
 }
 
 // The facts as corrected, without those that were withdrawn, in the order first recorded.
@@ -83,7 +83,7 @@ pub spec fn fits(state: Comparison?, fact: Fact) -> Bool {
 
 pub spec fn is_repeat(state: Comparison?, fact: Fact) -> Bool {
   :result(measurement) = fact else return false
-  any reported in results_of(state) { reported.measurement.is_same_as(measurement) }
+  any reported in results_of(state) { same_result(reported.measurement, measurement) }
 }
 
 pub spec fn is_verbatim_repeat(state: Comparison?, fact: Fact) -> Bool {
@@ -114,6 +114,15 @@ pub fn History.append(edit self, entry: Entry) {
     has_begun_somewhere(fact, entry.recorded_at)
   }
 
+  // No result comes to count twice: if two are the same, both stood just like that before.
+  claim every one: EntryNumber {
+    every other: EntryNumber {
+      if count_twice(@entries, one, other) {
+        measurement_in(last_word(@entries, one)) == measurement_in(last_word(old @entries, one))
+      }
+    }
+  }
+
   claim if succeeds { @entries == old @entries + [entry] }
   claim if fails { identical(self, old self) }
 
@@ -134,6 +143,13 @@ pub fn History.replay(edit self, entry: Entry) {
 
   claim if succeeds and entry.change is :correct(correction) and correction.fact is some(fact) {
     has_begun_somewhere(fact, entry.recorded_at)
+  }
+
+  // A correction never makes a result out of anything else.
+  claim if succeeds
+      and entry.change is :correct(correction)
+      and correction.fact is some(:result(_)) {
+    measurement_in(last_word(old @entries, correction.entry)) is not none
   }
 
   claim if succeeds { @entries == old @entries + [entry] }
@@ -174,6 +190,8 @@ pub fn History.as_of(self, last: EntryNumber) -> History {
 // A command may be run again after a crash, and a result that counted twice would bias the fit. The
 // route refuses a repeated movement by itself.
 fn History.check_counts_once(self, change: Change) {
+  claim if change is :record(fact) { fails == is_repeat(@comparison, fact) }
+
   match change {
     :record(:result(measurement)) => @check_has_no_copy(@next_number(), measurement)
     :correct(Correction { entry, fact: some(:result(measurement)), .. }) => {
@@ -188,6 +206,14 @@ fn History.check_counts_once(self, change: Change) {
 
 // A result isn't a copy of its own entry, so a correction may just write its numbers another way.
 fn History.check_has_no_copy(self, own: EntryNumber, measurement: Measurement) {
+  claim if succeeds {
+    every number: EntryNumber {
+      if number != own and measurement_in(last_word(@entries, number)) is some(other) {
+        not same_result(other, measurement)
+      }
+    }
+  }
+
   for number, known in @standing {
     if number != own and known is :result(other) and other.is_same_as(measurement) {
       fail Refusal.already_recorded(number)
