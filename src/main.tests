@@ -315,6 +315,23 @@ test "an entry that an audit shows after a kill survives a power loss" with scen
   })
 }
 
+test "an entry that's shown after a second kill survives a power loss" with scenarios {
+  after([start], () => {
+    // The second writer's recovery moves the entries from entries.0 to entries.1.
+    simulate(replay: "crash(Disk.sync_yielding, 1), crash(Disk.sync_yielding, 3)", () => {
+      exit_codes = [2, 3, 4].map(value => {
+        run("result NPL --on 2020-03-03 --value {value} --uncertainty 1").exit_code
+      })
+
+      expect exit_codes == [137, 0, 137]
+    })
+
+    seen = output_of("audit")
+    power_loss()
+    expect seen.contains("Replayed 4 entries") and output_of("audit") == seen
+  })
+}
+
 test "whatever fails, the next command says nothing that a power loss can undo" with scenarios {
   command = each(Writing.all).command
   after([start, repeat], () => {
