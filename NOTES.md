@@ -36,6 +36,7 @@
 8. My report shows no other participant's name or result.
 9. No result that I record or correct comes to count twice, however I write its numbers.
 10. Every ledger that opened before still opens, with the same scores.
+11. An entry that a view showed after a kill survives a power loss, however many crashes came before.
 
 ## Other rules that a user would notice
 - A laboratory holds the artefact from the day of its receipt through the day of the next shipment.

@@ -1,4 +1,5 @@
 import file_details
+import random
 import system { FakeDisk }
 import ./facts { Fact, Movement }
 import ./samples { march, measured, start_at_npl }
@@ -141,4 +142,47 @@ test "a ledger that has lost both files isn't replaced by an empty one" {
   fact = each(Fact.start(start_at_npl()), Fact.result(measured("NPL", [2])))
   expect append("book", :record(fact)) fails Trouble.file_lost
   expect load("book") fails Trouble.file_lost
+}
+
+fn shown_by(edit disk: FakeDisk) -> List<Entry> {
+  with Fs, Disk, FileInfo, FileControl = edit disk {
+    load("book").entries catch Trouble.no_ledger { [] }
+  }
+}
+
+// Returns the disks that a writer may leave: one for a kill before each of its changes, and one if
+// it finishes.
+fn left_by_writer(before: FakeDisk, value: Int) -> List<FakeDisk> {
+  var first_look = before.at_snapshot(), left = List<FakeDisk>()
+  fact = if shown_by(edit first_look).is_empty() {
+    Fact.start(start_at_npl())
+  } else {
+    Fact.result(measured("NPL", [2], "{value}"))
+  }
+
+  loop {
+    var disk = before.at_snapshot()
+    disk.snapshot_at = left.size
+    with Fs, Disk, FileInfo, FileControl = edit disk { _ = append("book", :record(fact)) }
+    left.push(disk.at_snapshot())
+    if not disk.has_snapshot() { return left }
+  }
+}
+
+test "an entry that a view showed survives a power loss, after any crashes" (seed: u32) {
+  var rng = random.new(seed), disk = FakeDisk.new(), shown = List<Entry>()
+  for writer in 0..6 {
+    left = left_by_writer(disk, writer)
+    for killed in left {
+      var viewed = killed.at_snapshot()
+      seen = shown_by(edit viewed)
+      viewed.restart(0)
+      expect seen.starts_with(shown) and shown_by(edit viewed) == seen
+    }
+
+    // The next writer follows one of those kills, perhaps after a view or a power loss.
+    disk = left[rng.below(left.size)].at_snapshot()
+    if rng.below(2) == 0 { shown = shown_by(edit disk) }
+    if rng.below(4) == 0 { disk.restart(rng.below(10)) }
+  }
 }
