@@ -1,28 +1,5 @@
 # Notes
 
-## Open questions about the spec
-1. **What is a score?** The spec doesn't say. It's the En number: the deviation from the drift,
-   divided by twice the deviation's standard uncertainty. A result passes if |En| is at most 1.
-2. **Are the pilot's repeats independent?** They're taken to be, and are weighted by their stated
-   uncertainties. An error that all of them share, such as that of the pilot's own standard, would
-   wrongly average down, since the ledger has no field for it.
-3. **What if the repeats scatter more than their uncertainties allow?** The fit's uncertainty is
-   multiplied by the Birge ratio when that's above 1, so that no participant fails because the
-   artefact was unsteady. It's never reduced.
-4. **Must the artefact return to the pilot after every laboratory?** No. A shipment from one
-   participant straight to another is accepted, since the ledger has to record what happened.
-5. **Who holds the artefact on the day that it's both shipped and received?** The sender, so that no
-   date belongs to two laboratories.
-6. **May a participant learn how busy the ledger is?** Yes. A report has the numbers of its own entries
-   and of the last one, so that an auditor can make it again. They show how many other entries there
-   are, but not whose they are or what they say.
-7. **May a view repair the ledger?** No, so that an auditor's copy is never changed. It only syncs the
-   files. That leaves a gap: after a disk has failed a sync, a view may show the unconfirmed entry, which
-   a power loss can still take away. The next recording command closes it, even one that's refused.
-8. **Should the participants be declared beforehand?** They aren't, so any new name is a new laboratory.
-   If the artefact is shipped back to a mistyped pilot, such as NLP for NPL, the results under that name
-   are scored and left out of the drift. Only the extra rows in `scores` show it.
-
 ## Rules that must always hold
 1. The artefact is never in two places at once, and its trips never overlap.
 2. A result is only accepted for dates when that laboratory held the artefact, and no later entry
@@ -39,10 +16,13 @@
 11. An entry that a view showed after a kill survives a power loss, however many crashes came before.
 
 ## Other rules that a user would notice
-- A laboratory holds the artefact from the day of its receipt through the day of the next shipment.
+- A laboratory holds the artefact from the day of its receipt through the day of the next shipment. If
+  it's shipped and received on one day, the sender holds it, so that no date belongs to two laboratories.
+- The artefact may go straight from one participant to another.
 - Shipments and receipts are recorded in the order that they happened. A result may come at any time.
 - A date is refused until it has begun somewhere in the world.
 - A shipment is refused if a standing result has a later date. Correct or withdraw that result first.
+- Participants aren't declared, so any new name is a new laboratory.
 - A laboratory's name is kept in capitals, and as it was first spelled. A later name means the same
   laboratory if it differs only in case, invisible characters, the kind or number of spaces, the kind of
   dash, the width of letters, or the dot on a Turkish İ.
@@ -69,8 +49,15 @@
   only be withdrawn from the latest backward.
 - Correcting a shipment's destination changes its receipt's too. Correcting the unit converts no value.
 - A withdrawal is final, but the same fact can be recorded afresh.
+- A score is En, with k = 2.
+- The pilot's repeats are taken as independent, and are weighted by their stated uncertainties.
+- If the repeats scatter more than those allow, the fit's uncertainty is multiplied by the Birge ratio.
+  Scatter never narrows it.
 - Scores need results from the pilot on two different mean dates. A result whose mean date is outside
   the pilot's is still scored, and is marked as extrapolated.
 - The verdict is exact, for the numbers as they were written. So an En of exactly 1 passes, and one of
   1.001 fails, though both are printed as 1.00.
+- A report may show entry numbers: its own, and the last one. They show how many other entries there
+  are, but not whose they are or what they say.
+- A view never repairs the ledger, so an auditor's copy is never changed. It only syncs the files.
 - The ledger's files are private to the user who made them. Give an auditor a copy of the whole folder.

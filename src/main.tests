@@ -554,6 +554,40 @@ test "an uncertainty of exactly 1e-13 of the value is accepted" with scenarios {
   })
 }
 
+test "a mistyped pilot shows in the scores, and README's commands put it right" with scenarios {
+  mistyped = circulation[..5] + circulation[5..8].map(command => command.replace("NPL", "NLP"))
+  after(mistyped, () => {
+    expect run("scores")
+      == failure(1, "a drift line needs results from the pilot on two different dates")
+    expect output_of("status").contains("8  NLP  100.100")
+    _ = output_of("result NPL --on 2020-03-03 --value 100.001 --uncertainty 0.004")
+    expect output_of("scores").contains("8  NLP  100.00  100.100")
+
+    for command in [
+      "withdraw 8 --reason 'pilot mistyped'",
+      "correct 6 --reason 'pilot mistyped' ship NPL --on 2020-06-01",
+      last_repeat("100.100"),
+    ] {
+      _ = output_of(command)
+    }
+
+    expect output_of("drift").contains("fitted to 3 results from the pilot")
+    expect not output_of("status").contains("NLP") and not output_of("scores").contains("NLP")
+  })
+}
+
+test "a pilot that was mistyped at the start can be put right too" with scenarios {
+  mistyped = circulation[..2].map(command => command.replace("NPL", "NLP")) + circulation[2..8]
+  after(mistyped, () => {
+    for command in ["withdraw 2 --reason typo", "correct 1 --reason typo {start}", circulation[1]] {
+      _ = output_of(command)
+    }
+
+    expect output_of("scores")
+      .ends_with("5  PTB  50.00  100.053  100.0500     0.0030  0.0060  0.50  pass\n")
+  })
+}
+
 test "a residual is the pilot's result minus the line" with scenarios {
   after(
     [
