@@ -78,4 +78,12 @@ fn main() {
   check("{program} book report LAB70", "0.00, pass")
   check("{program} book ship PTB --on 2020-01-01", "entry {all.size + 1}:")
   check("{program} book withdraw 4 --reason noisy", "entry {all.size + 2}:")
+  check(
+    "{program} book result NPL --on 2020-01-01 --value 1 --uncertainty 1",
+    "entry {all.size + 3}:",
+  )
+  check(
+    "{program} book correct {all.size + 3} --reason digits result NPL --on 2020-01-01 --value 1.0 --uncertainty 1",
+    "entry {all.size + 4}:",
+  )
 }
