@@ -10,10 +10,15 @@
 5. A recorded entry is never reordered or changed. A correction is a new entry.
 6. An entry that was confirmed survives a crash, and replay gives the same ledger.
 7. My result stands as I gave it until an entry corrects or withdraws it.
-8. My report shows no other participant's name or result.
+8. My report shows no other participant's name, result or `shared` entry.
 9. No result that I record or correct comes to count twice, however I write its numbers.
 10. Every ledger that opened before still opens, with the same scores.
 11. An entry that a view showed after a kill survives a power loss, however many crashes came before.
+12. However many repeats the pilot makes, the part of its standard's error that I don't share is in my
+    score's uncertainty, whole and once.
+13. No standing result ever has a shared part as large as its uncertainty, whatever is recorded,
+    corrected or withdrawn later.
+14. A ledger with no standing `shared` entry gives the same scores and reports as before there were any.
 
 ## Other rules that a user would notice
 - A laboratory holds the artefact from the day of its receipt through the day of the next shipment. If
@@ -49,10 +54,26 @@
   only be withdrawn from the latest backward.
 - Correcting a shipment's destination changes its receipt's too. Correcting the unit converts no value.
 - A withdrawal is final, but the same fact can be recorded afresh.
+- A `shared` entry gives the part S of each of a laboratory's uncertainties u that comes from the pilot's
+  standard. S is from 1e-30 to 1e30, or 0 if there's no entry. P is the pilot's S, and a result's own part
+  is √(u² − S²).
+- Any entry, correction or withdrawal is refused if it would leave one of these untrue:
+  1. A laboratory has one standing `shared` entry at most. An equal S gives "entry N already says that".
+  2. That laboratory is the pilot, or a standing shipment goes to it.
+  3. No participant's S is above P.
+  4. Each of its standing results has u above S, and an own part within the limits on an uncertainty.
+- Those rules and the range of S are exact, with no allowance for rounding.
+- A refusal gives one reason, even if there are several. A new `shared` entry gets the first of those four
+  that it breaks. A refused correction may name the corrected entry as well as the one in its way.
+- A correction may just change how S is written, or move the entry to another laboratory.
 - A score is En, with k = 2.
-- The pilot's repeats are taken as independent, and are weighted by their stated uncertainties.
+- The pilot's repeats are weighted by their own parts, which are taken as independent.
 - If the repeats scatter more than those allow, the fit's uncertainty is multiplied by the Birge ratio.
   Scatter never narrows it.
+- A deviation's variance is the result's own part squared, plus the fit's variance, plus (P − S)². The
+  Birge ratio never widens that last term.
+- The `level` and `slope` lines leave P out, and the `drift` line of a report's result has all of it.
+- The tables of `status` and `drift` show each result's whole u, and a residual is rounded to suit that.
 - Scores need results from the pilot on two different mean dates. A result whose mean date is outside
   the pilot's is still scored, and is marked as extrapolated.
 - The verdict is exact, for the numbers as they were written. So an En of exactly 1 passes, and one of
