@@ -2,7 +2,7 @@
 // the results that are exactly on the limit, and a laboratory's round numbers can put it there.
 // This solves the normal equations in fractions, from the numbers as they were written.
 import ledger/facts { Measurement }
-import ./fraction { Fraction }
+import ledger/fraction { Fraction }
 
 // Nothing is divided by the determinant, which would make the denominators grow. So the line is
 // (intercept + slope * day) / determinant.

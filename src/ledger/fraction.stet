@@ -1,15 +1,17 @@
 // Exact arithmetic on fractions of any size.
+pub module
+
 import big { Integer, Nat }
-import ledger/facts { ExactValue, Number }
+import ./facts { ExactValue, Number }
 
 // It isn't kept in lowest terms, since reducing a long one would cost more than all the rest.
-internal type Fraction { numerator: Integer, denominator: Nat } where not denominator.is_zero()
+pub type Fraction { numerator: Integer, denominator: Nat } where not denominator.is_zero()
 
-internal fn Fraction.whole(n: Int) -> Fraction {
+pub fn Fraction.whole(n: Int) -> Fraction {
   Fraction { numerator: Integer.from_int(n), denominator: Nat.from_u64(1) }
 }
 
-internal fn Fraction.of(number: Number) -> Fraction {
+pub fn Fraction.of(number: Number) -> Fraction {
   ExactValue { is_negative, digits, exponent } = number.exact()
   if digits.is_empty() { return Fraction.whole(0) }
   magnitude = Nat.parse_decimal(digits, digits.size) else panic("these are digits")
@@ -24,7 +26,7 @@ internal fn Fraction.of(number: Number) -> Fraction {
 }
 
 // The result is over the least common denominator, which keeps a long sum's from growing.
-internal fn Fraction.plus(self, other: Fraction) -> Fraction {
+pub fn Fraction.plus(self, other: Fraction) -> Fraction {
   common = @denominator.gcd(other.denominator)
   mine = @denominator.div_rem(common)?.quotient else panic("a denominator isn't 0")
   theirs = other.denominator.div_rem(common)?.quotient else panic("a denominator isn't 0")
@@ -34,20 +36,20 @@ internal fn Fraction.plus(self, other: Fraction) -> Fraction {
   }
 }
 
-internal fn Fraction.minus(self, other: Fraction) -> Fraction {
+pub fn Fraction.minus(self, other: Fraction) -> Fraction {
   @plus(Fraction { ..other, numerator: other.numerator.neg() })
 }
 
-internal fn Fraction.times(self, other: Fraction) -> Fraction {
+pub fn Fraction.times(self, other: Fraction) -> Fraction {
   Fraction {
     numerator: @numerator.mul(other.numerator),
     denominator: @denominator.mul(other.denominator),
   }
 }
 
-internal fn Fraction.squared(self) -> Fraction { @times(self) }
+pub fn Fraction.squared(self) -> Fraction { @times(self) }
 
-internal fn Fraction.inverse(self) -> Fraction {
+pub fn Fraction.inverse(self) -> Fraction {
   require not @numerator.is_zero()
 
   Fraction {
@@ -56,6 +58,4 @@ internal fn Fraction.inverse(self) -> Fraction {
   }
 }
 
-internal fn Fraction.is_at_most(self, other: Fraction) -> Bool {
-  @minus(other).numerator.sign() <= 0
-}
+pub fn Fraction.is_at_most(self, other: Fraction) -> Bool { @minus(other).numerator.sign() <= 0 }
