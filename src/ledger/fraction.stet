@@ -59,3 +59,8 @@ pub fn Fraction.inverse(self) -> Fraction {
 }
 
 pub fn Fraction.is_at_most(self, other: Fraction) -> Bool { @minus(other).numerator.sign() <= 0 }
+
+// The nearest float. The fraction has to be within a float's range.
+pub fn Fraction.float(self) -> F64 {
+  @numerator.divide_to_float(@denominator.to_integer()) else panic("it's too large for a float")
+}
