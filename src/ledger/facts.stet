@@ -71,6 +71,21 @@ pub fn Measurement.is_same_as(self, other: Measurement) -> Bool {
     and @uncertainty.exact() == other.uncertainty.exact()
 }
 
+// A standard uncertainty that comes from the pilot's standard.
+pub type SharedPart = Number where is_shared_part(it), "has to be from 1e-30 to 1e30"
+
+// This goes by the digits, since a float would round a number that's just outside onto a limit.
+fn is_shared_part(number: Number) -> Bool {
+  ExactValue { is_negative, digits, exponent } = number.exact()
+  if is_negative or digits.is_empty() { return false }
+  power_of_first_digit = exponent + digits.size - 1
+  -30 <= power_of_first_digit < 30 or (digits == "1" and exponent == 30)
+}
+
+// Says that `part` of the uncertainty of each of a laboratory's results, earlier or later, comes
+// from the pilot's standard.
+pub data Sharing { lab: Lab, part: SharedPart }
+
 pub type Fact = start(Start) | shipment(Movement) | receipt(Movement) | result(Measurement)
 
 pub fn Fact.kind(self) -> Str {

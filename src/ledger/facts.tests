@@ -28,3 +28,10 @@ test "an uncertainty that's exactly on its limit is enough" (digits: i32, expone
   least = max(1, Int(digits).abs())
   expect is_resolved(Number("{digits}e{exponent}"), Number("{least}e{exponent - 13}"))
 }
+
+test "a shared part is from 1e-30 to 1e30, to the last digit" {
+  nines = "9".repeat(30)
+  expect SharedPart.of(Number(each("1e-30", "0.0100e-28", "+.004", nines, "10.0e29"))) is not none
+  outside = each("0", "-0.004", "-1e30", "1e-999", "0.{nines}e-30", "1{"0".repeat(30)}.1")
+  expect SharedPart.of(Number(outside)) is none
+}

@@ -75,9 +75,7 @@ pub spec fn fits(state: Comparison?, fact: Fact) -> Bool {
     :start(_) => false
     :shipment(shipment) => comparison.can_ship(shipment)
     :receipt(receipt) => comparison.route.can_arrive_at(receipt.lab, receipt.date)
-    :result(measurement) => every day in measurement.dates {
-      comparison.route.held(measurement.lab, day)
-    }
+    :result(measurement) => comparison.can_accept(measurement)
   }
 }
 

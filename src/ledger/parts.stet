@@ -31,9 +31,14 @@ pub fn own_uncertainty(measurement: Measurement, part: Number?) -> F64 {
   own_variance(measurement, part).float().sqrt()
 }
 
+// Whether the result can have that shared part.
+pub fn leaves_own_part(measurement: Measurement, part: Number) -> Bool {
+  is_below(part, measurement.uncertainty) and is_own_part_resolved(measurement, part)
+}
+
 // Whether the own part is within the limits on an uncertainty. Unlike `facts.is_resolved`, this is
 // exact.
-pub fn is_own_part_resolved(measurement: Measurement, part: Number) -> Bool {
+fn is_own_part_resolved(measurement: Measurement, part: Number) -> Bool {
   variance = own_variance(measurement, part)
   least_for_value = Fraction.of(measurement.value).times(Fraction.of(Number("1e-13")))
   least_for_value.squared().is_at_most(variance)

@@ -60,6 +60,11 @@ pub fn Route.whereabouts(self) -> Whereabouts {
   if trip.received is some(day) { :at(trip.to, day) } else { :on_way(trip.to, trip.shipped) }
 }
 
+// Whether the laboratory is the pilot, or a shipment goes to it.
+pub fn Route.includes(self, lab: Lab) -> Bool {
+  lab == @pilot or @trips.any(trip => trip.to == lab)
+}
+
 pub spec fn Route.can_leave_for(self, to: Lab, day: Date) -> Bool {
   trip = @trips.last() else return to != @pilot and @began <= day
   to != trip.to and trip.received is some(received) and received <= day

@@ -1,6 +1,6 @@
 // Values that the tests in this folder share.
 import time { Date }
-import ./facts { Lab, Measurement, Number, Start }
+import ./facts { Lab, Measurement, Number, Sharing, Start }
 
 pub fn march(day: Int) -> Date { Date.of(2026, 3, day) else panic("March has no day {day}") }
 
@@ -11,3 +11,5 @@ pub fn start_at_npl() -> Start {
 pub fn measured(lab: Lab, days: [Int], value: Str = "100.2") -> Measurement {
   Measurement { lab, dates: days.map(march), value: Number(value), uncertainty: Number("0.1") }
 }
+
+pub fn sharing(lab: Lab, part: Str) -> Sharing { Sharing { lab, part: Number(part) } }
