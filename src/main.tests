@@ -158,6 +158,9 @@ test "once a laboratory is in the ledger, any name that reads the same means it"
       ("correct 2 --reason b ship LAB --on 2020-03-04", participant),
       ("correct 4 --reason c receive LAB --on 2020-03-07", participant),
       ("correct 5 --reason d result LAB --on 2020-03-08 --value 4 --uncertainty 1", participant),
+      ("shared LAB --uncertainty 0.5", pilot),
+      ("shared LAB --uncertainty 0.5", participant),
+      ("correct 14 --reason e shared LAB --uncertainty 0.4", participant),
       ("report LAB", participant),
     ] {
       expect output_of(command.replace("LAB", "'{retyped(lab, edit rng)}'"))
@@ -766,5 +769,114 @@ test "a report, or its refusal, is the same whatever the other participants did"
     for lab in ["PTB", "NPL", "BEV"] {
       expect run_command("other report {lab}") == run("report {lab}")
     }
+  })
+}
+
+// The pilot's repeats are on days 0 and 30, and PTB's result is on day 40.
+const traceable: List<Text> = [
+  start,
+  "result NPL --on 2020-03-02 --value 100.000 --uncertainty 0.005",
+  "result NPL --on 2020-04-01 --value 100.030 --uncertainty 0.005",
+  "ship PTB --on 2020-04-02",
+  "receive PTB --on 2020-04-05",
+  "result PTB --on 2020-04-11 --value 100.054 --uncertainty 0.004",
+  "shared npl --uncertainty 0.004",
+  "shared PTB --uncertainty 0.003",
+]
+
+test "a shared part is recorded, corrected, withdrawn and audited as written" with scenarios {
+  after(traceable[..6], () => {
+    for (command, words) in [
+      ("shared npl --uncertainty 0.004", "7: NPL has u = 0.004 from the pilot's standard"),
+      (
+        "correct 7 --reason 'as certified' shared npl --uncertainty 4.0e-3",
+        "8: corrects entry 7 (as certified): NPL has u = 4.0e-3 from the pilot's standard",
+      ),
+      ("withdraw 7 --reason unsure", "9: withdraws entry 7 (unsure)"),
+      ("shared NPL --uncertainty +.004", "10: NPL has u = +.004 from the pilot's standard"),
+    ] {
+      expect output_of(command) == "entry {words}\n"
+    }
+
+    expect output_of("audit").lines()[6].ends_with("  NPL has u = 0.004 from the pilot's standard")
+  })
+}
+
+test "a shared part outside its range is a wrong command line" with scenarios {
+  after([start, "shared NPL --uncertainty 1e-30"], () => {
+    for part in ["0", "-0.004", "NaN", "0.99999999999999999999e-30", "1.00000000000000000001e30"] {
+      expect run("shared NPL --uncertainty {part}").exit_code == 2
+      expect run("correct 2 --reason x shared NPL --uncertainty {part}").exit_code == 2
+    }
+
+    _ = output_of("correct 2 --reason x shared NPL --uncertainty 1e30")
+  })
+}
+
+const own_part_rule = "a result's uncertainty has to be above its shared part, and leave an own part from 1e-30 to 1e30 that's at least 1e-13 of the value"
+
+test "a new entry that clashes with a shared part names the entry in its way" with scenarios {
+  after(traceable[..6], () => {
+    expect run("shared PTB --uncertainty 0.003")
+      == failure(1, "PTB can't have a shared part while the pilot has none")
+    _ = output_of(traceable[6])
+    before = output_of("audit")
+    for (command, reason) in [
+      ("shared NPL --uncertainty 4e-3", "entry 7 already says that"),
+      ("shared NPL --uncertainty 0.003", "entry 7 already gives NPL a shared part"),
+      ("shared LNE --uncertainty 0.003", "LNE isn't the pilot, and no shipment goes to it"),
+      ("shared PTB --uncertainty 0.005", "PTB can't share more than the pilot's 0.004, in entry 7"),
+      (
+        "shared PTB --uncertainty 0.004",
+        "that's too much for PTB's result in entry 6: {own_part_rule}",
+      ),
+      (
+        "result NPL --on 2020-03-03 --value 100 --uncertainty 4e-3",
+        "entry 7 says that NPL shares 0.004, and {own_part_rule}",
+      ),
+    ] {
+      expect run(command) == failure(1, reason)
+    }
+
+    expect output_of("audit") == before
+  })
+}
+
+test "so does a correction or a withdrawal" with scenarios {
+  unmeasured: List<Text> = ["ship LNE --on 2020-04-12", "shared LNE --uncertainty 0.001"]
+  after(traceable + unmeasured, () => {
+    before = output_of("audit")
+    for (command, reason) in [
+      ("correct 7 shared NPL --uncertainty 0.004", "entry 7 already says that"),
+      ("correct 7 shared PTB --uncertainty 3e-3", "entry 8 already says that"),
+      ("correct 7 shared PTB --uncertainty 0.002", "entry 8 already gives PTB a shared part"),
+      ("correct 10 shared NPL --uncertainty 0.004", "entry 7 already says that"),
+      ("correct 7 ship LNE --on 2020-04-12", "entry 7 is a shared part, and has to stay one"),
+      ("withdraw 9", "entry 10 would then be wrong: LNE isn't the pilot"),
+      ("correct 9 ship NIM --on 2020-04-12", "entry 10 would then be wrong: LNE isn't the pilot"),
+      ("correct 1 {start.replace("NPL", "NIM")}", "entry 7 would then be wrong: NPL isn't the"),
+      ("withdraw 7", "entry 8 would then be wrong: PTB can't have a shared part while the pilot"),
+      ("correct 7 shared NPL --uncertainty 0.002", "entry 8 would then be wrong: PTB can't share"),
+      ("correct 10 shared LNE --uncertainty 0.005", "more than the pilot's 0.004, in entry 7"),
+      ("correct 7 shared NPL --uncertainty 0.005", "entry 2 would then be wrong: entry 7 says"),
+      ("correct 8 shared PTB --uncertainty 0.004", "entry 6 would then be wrong: entry 8 says"),
+      (
+        "correct 6 result PTB --on 2020-04-11 --value 100.054 --uncertainty 0.003",
+        "entry 8 says that PTB shares 0.003",
+      ),
+    ] {
+      words = command.words().list()
+      outcome = run("{words[..2].join(" ")} --reason x {words[2..].join(" ")}")
+      expect outcome.exit_code == 1 and outcome.stderr.contains(reason)
+    }
+
+    expect output_of("audit") == before
+  })
+}
+
+test "of a shared part and a result that clash, at once, only one is recorded" with scenarios {
+  other = each(Writing.measure.command, "book shared NPL --uncertainty 0.05")
+  after([start], () => {
+    check_concurrent("book shared NPL --uncertainty 0.1", other, reads: ["book status"])
   })
 }

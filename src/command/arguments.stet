@@ -4,7 +4,9 @@ pub module
 import cli
 import time { Date }
 import unicode
-import ledger/facts { Dates, EntryNumber, Fact, Lab, Label, Measurement, Movement, Number, Start }
+import ledger/facts {
+  Dates, EntryNumber, Fact, Lab, Label, Measurement, Movement, Number, SharedPart, Sharing, Start,
+}
 
 // Records an artefact's trips between laboratories, and scores their results against its drift.
 pub data Arguments {
@@ -19,6 +21,7 @@ pub type Command =
   | ship(lab: Label, Moving)  // record that it was shipped to a laboratory
   | receive(lab: Label, Moving)  // record that it arrived there
   | result(lab: Label, Measuring)  // record a participant's result, or a repeat by the pilot
+  | shared(lab: Label, Declaring)  // record the part of its uncertainty from the pilot's standard
   | correct(entry: EntryNumber, Correcting)  // put a new entry in place of an earlier one
   | withdraw(entry: EntryNumber, Withdrawing)  // strike out an earlier entry
   | status(Viewing)  // show the trips and the results that stand
@@ -32,6 +35,7 @@ pub type Replacement =
   | ship(lab: Label, Moving)       // correct a shipment
   | receive(lab: Label, Moving)    // correct a receipt
   | result(lab: Label, Measuring)  // correct a result
+  | shared(lab: Label, Declaring)  // correct a shared part
 
 pub data Starting {
   artefact: Label,  // what travels
@@ -51,6 +55,10 @@ pub data Measuring {
 }
   where facts.is_resolved(value, uncertainty),
     "--uncertainty has to be at least 1e-30, and at least 1e-13 of the value"
+
+pub data Declaring {
+  uncertainty: SharedPart,  // the part (k = 1) that comes from the pilot's standard
+}
 
 pub data Correcting {
   reason: Label,  // why the entry was wrong
@@ -75,6 +83,7 @@ pub Measuring is cli.Cli {
   on as "--on DATE", value as "--value NUMBER", uncertainty as "--uncertainty NUMBER"
 }
 
+pub Declaring is cli.Cli { uncertainty as "--uncertainty NUMBER" }
 pub Correcting is cli.Cli { replacement as "COMMAND" }
 pub Withdrawing is cli.Cli
 pub Viewing is cli.Cli { as_of as "--as-of ENTRY" }
@@ -99,11 +108,16 @@ internal fn Measuring.fact(self, lab: Label) -> Fact {
   })
 }
 
+internal fn Declaring.fact(self, lab: Label) -> Fact {
+  :shared(Sharing { lab: lab_named(lab), part: @uncertainty })
+}
+
 internal fn Replacement.fact(self) -> Fact {
   match self {
     :start(starting) => starting.fact()
     :ship(lab, moving) => :shipment(moving.movement(lab))
     :receive(lab, moving) => :receipt(moving.movement(lab))
     :result(lab, measuring) => measuring.fact(lab)
+    :shared(lab, declaring) => declaring.fact(lab)
   }
 }

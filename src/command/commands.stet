@@ -19,6 +19,7 @@ pub fn run(folder: Path, command: Command) -> Text {
     :ship(lab, moving) => record(folder, :record(:shipment(moving.movement(lab))))
     :receive(lab, moving) => record(folder, :record(:receipt(moving.movement(lab))))
     :result(lab, measuring) => record(folder, :record(measuring.fact(lab)))
+    :shared(lab, declaring) => record(folder, :record(declaring.fact(lab)))
     :correct(entry, correcting) => {
       fact = correcting.replacement.fact()
       record(folder, :correct(Correction { entry, reason: correcting.reason, fact }))

@@ -35,5 +35,6 @@ fn describe_fact(fact: Fact) -> Text {
     :shipment(shipment) => "shipped to {shipment.lab} on {shipment.date}"
     :receipt(receipt) => "received at {receipt.lab} on {receipt.date}"
     :result(result) => "{result.lab} measured {result.value} (u = {result.uncertainty}) on {list_dates(result.dates)}"
+    :shared(sharing) => "{sharing.lab} has u = {sharing.part} from the pilot's standard"
   }
 }

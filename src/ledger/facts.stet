@@ -86,7 +86,12 @@ fn is_shared_part(number: Number) -> Bool {
 // from the pilot's standard.
 pub data Sharing { lab: Lab, part: SharedPart }
 
-pub type Fact = start(Start) | shipment(Movement) | receipt(Movement) | result(Measurement)
+pub type Fact =
+  | start(Start)
+  | shipment(Movement)
+  | receipt(Movement)
+  | result(Measurement)
+  | shared(Sharing)
 
 pub fn Fact.kind(self) -> Str {
   match self {
@@ -94,6 +99,7 @@ pub fn Fact.kind(self) -> Str {
     :shipment(_) => "shipment"
     :receipt(_) => "receipt"
     :result(_) => "result"
+    :shared(_) => "shared part"
   }
 }
 
@@ -102,6 +108,7 @@ pub fn Fact.dates(self) -> List<Date> {
     :start(start) => [start.date]
     :shipment(movement) | :receipt(movement) => [movement.date]
     :result(measurement) => measurement.dates
+    :shared(_) => []
   }
 }
 

@@ -76,6 +76,7 @@ pub spec fn fits(state: Comparison?, fact: Fact) -> Bool {
     :shipment(shipment) => comparison.can_ship(shipment)
     :receipt(receipt) => comparison.route.can_arrive_at(receipt.lab, receipt.date)
     :result(measurement) => comparison.can_accept(measurement)
+    :shared(sharing) => comparison.can_share(sharing)
   }
 }
 
@@ -94,6 +95,7 @@ pub spec fn has_begun_somewhere(fact: Fact, now: Moment) -> Bool {
     :start(start) => start.date.start_of_day() <= now + 14h
     :shipment(movement) | :receipt(movement) => movement.date.start_of_day() <= now + 14h
     :result(measurement) => every day in measurement.dates { day.start_of_day() <= now + 14h }
+    :shared(_) => true
   }
 }
 
@@ -261,6 +263,12 @@ fn History.standing_after(self, correction: Correction) -> Standing {
   if fact.kind() != was.kind() { fail Refusal.other_kind(number, was.kind()) }
   if fact == was { fail Refusal.already_recorded(number) }
   @check_is_not_verbatim(fact)
+
+  // A rebuild would refuse this too, but might not name the entry that the laboratory already has.
+  if fact is :shared(sharing) and was is :shared(before) and sharing.lab != before.lab {
+    if @comparison is some(comparison) { comparison.check_has_no_share(sharing) }
+  }
+
   standing[number] = fact
   if fact is :shipment(shipment) { redirect_receipt(edit standing, number, shipment.lab) }
   standing
@@ -283,29 +291,32 @@ fn redirect_receipt(edit standing: Standing, shipment: EntryNumber, lab: Lab) {
   }
 }
 
-// The whole route is laid first, since a corrected result may belong to a stay that was recorded
-// after it.
+// A corrected fact may rest on one that was recorded after it, as a result does that's moved to a
+// later stay. So a rebuild goes in stages, and each rests only on those before it.
+type Stage = route | pilots_share | other_shares | results
+
+fn stage_of(fact: Fact, state: Comparison?) -> Stage {
+  match fact {
+    :start(_) | :shipment(_) | :receipt(_) => :route
+    :shared(sharing) if sharing.lab == state?.route.pilot => :pilots_share
+    :shared(_) => :other_shares
+    :result(_) => :results
+  }
+}
+
 fn rebuild(standing: Standing) -> Comparison? {
   claim if succeeds { has_exactly(result, standing.entry_list()) }
 
   var state: Comparison? = none
-  spec all = standing.entry_list()
-  for pass, takes_results in [false, true] {
-    invariant itinerary_of(state) == if pass == 0 { [] } else { itinerary_in(all) }
-    invariant results_of(state) == if pass < 2 { [] } else { results_in(all) }
-
-    for number, fact in standing {
-      invariant itinerary_of(state)
-        == itinerary_in(if takes_results { all } else { all[..all.size - _rest.size()] })
-      invariant results_of(state)
-        == if takes_results { results_in(all[..all.size - _rest.size()]) } else { [] }
-
-      if (fact is :result(_)) != takes_results { continue }
-      apply(edit state, number, fact) catch e { fail Refusal.would_break(number, "{e}") }
-    }
-  }
-
+  for stage in Stage.all { apply_stage(edit state, standing, stage) }
   state
+}
+
+fn apply_stage(edit state: Comparison?, standing: Standing, stage: Stage) {
+  for number, fact in standing {
+    if stage_of(fact, state) != stage { continue }
+    apply(edit state, number, fact) catch e { fail Refusal.would_break(number, "{e}") }
+  }
 }
 
 // The earliest time zone begins each day this long before UTC does.
@@ -344,6 +355,7 @@ fn apply(edit state: Comparison?, number: EntryNumber, fact: Fact) {
     :shipment(shipment) => comparison.ship(shipment)
     :receipt(receipt) => comparison.receive(receipt)
     :result(measurement) => comparison.accept(number, measurement)
+    :shared(sharing) => comparison.share(number, sharing)
   }
 }
 

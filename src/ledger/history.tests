@@ -1,6 +1,6 @@
 import random { Rng }
 import ./facts { Change, Movement, Number, Start }
-import ./samples { march, measured, start_at_npl }
+import ./samples { march, measured, sharing, start_at_npl }
 
 fn History.record(edit self, fact: Fact, at: Moment = march(31).start_of_day()) {
   @append(Entry { number: @next_number(), recorded_at: at, change: :record(fact) })
@@ -181,4 +181,30 @@ test "a correction names a standing entry of its own kind, and changes it" {
   expect history.correct(5, none) fails Refusal.withdrawn(5)
   expect history.correct(8, none) fails Refusal.is_correction(8, 5)
   history.record(:result(measured("PTB", [9, 11])))
+}
+
+test "a shared part can be moved to a laboratory that was shipped to after it" {
+  var history = round_trip()
+  history.record(:shared(sharing("NPL", "0.04")))  // Entry 8
+  history.record(:shared(sharing("PTB", "0.03")))  // Entry 9
+  history.record(shipment("LNE", 15))
+  history.correct(9, :shared(sharing("LNE", "0.03")))
+  expect history.state().shares.keys() == ["NPL", "LNE"]
+}
+
+test "a corrected start can make a later shared part the pilot's, if no other is above it" {
+  var history = started()
+  for (lab, day) in [("LNE", 3), ("PTB", 4), ("NPL", 5)] {
+    history.record(shipment(lab, day))
+    history.record(receipt(lab, day))
+  }
+
+  history.record(:shared(sharing("NPL", "0.04")))  // Entry 8
+  history.record(:shared(sharing("PTB", "0.03")))  // Entry 9
+  piloted_by_ptb = Fact.start(Start { ..start_at_npl(), pilot: "PTB" })
+  expect history.correct(1, piloted_by_ptb) fails Refusal.would_break(8, _)
+  history.correct(9, :shared(sharing("PTB", "0.04")))
+  history.correct(1, piloted_by_ptb)
+  expect history.correct(9, none) fails Refusal.would_break(8, _)
+  history.correct(8, none)
 }

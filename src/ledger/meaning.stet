@@ -55,7 +55,7 @@ pub spec fn movements_of(trip: Trip) -> [Fact] {
 }
 
 pub spec fn itinerary_in(facts: [Numbered]) -> [Fact] {
-  facts.filter(item => item.value is not :result(_)).map(item => item.value)
+  facts.filter(item => item.value is :start(_) | :shipment(_) | :receipt(_)).map(item => item.value)
 }
 
 pub spec fn results_of(state: Comparison?) -> [Reported] {

@@ -14,7 +14,7 @@ fn movements(facts: Facts) -> List<(Bool, Movement)> {
   facts.filter_map(((_, fact)) => match fact {
     :shipment(movement) => some((true, movement))
     :receipt(movement) => some((false, movement))
-    :start(_) | :result(_) => none
+    :start(_) | :result(_) | :shared(_) => none
   })
 }
 

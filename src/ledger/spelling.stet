@@ -6,7 +6,7 @@
 pub module
 
 import unicode
-import ./facts { Change, Correction, Fact, Lab, Measurement, Movement, Start }
+import ./facts { Change, Correction, Fact, Lab, Measurement, Movement, Sharing, Start }
 import ./route { Route }
 
 // Returns the route's own spelling of the name, or the name itself if it's a new one.
@@ -56,6 +56,7 @@ spec fn lab_in(change: Change) -> Lab? {
     :start(start) => start.pilot
     :shipment(movement) | :receipt(movement) => movement.lab
     :result(measurement) => measurement.lab
+    :shared(sharing) => sharing.lab
   }
 }
 
@@ -75,5 +76,6 @@ fn fact_with_lab(fact: Fact, rename: fn(Lab) -> Lab) -> Fact {
     :shipment(shipment) => :shipment(Movement { ..shipment, lab: rename(shipment.lab) })
     :receipt(receipt) => :receipt(Movement { ..receipt, lab: rename(receipt.lab) })
     :result(result) => :result(Measurement { ..result, lab: rename(result.lab) })
+    :shared(sharing) => :shared(Sharing { ..sharing, lab: rename(sharing.lab) })
   }
 }
