@@ -2,7 +2,7 @@
 // walking through the calendar.
 import random { Rng }
 import ./facts {
-  Change, Correction, Dates, Entry, Fact, Lab, Label, Measurement, Movement, Number, Start,
+  Change, Correction, Dates, Entry, Fact, Lab, Label, Measurement, Movement, Number, Sharing, Start,
 }
 import ./comparison { Comparison }
 import ./history { History }
@@ -59,6 +59,44 @@ fn is_copy(fact: Fact, original: Measurement) -> Bool {
     and share_a_row(uncertainties, result.uncertainty, original.uncertainty)
 }
 
+// These rows are in rising order. The second leaves 0.004 an own part of about 3e-13, which is
+// enough only for a value of 0.
+const parts: List<List<Text>> = [
+  ["0.003", "3e-3"],
+  ["0.00399999999999999999999"],
+  ["0.004", "+4.0e-3"],
+  ["0.04"],
+]
+
+fn row_of(rows: [List<Text>], number: Number) -> Int {
+  rows.find_where(row => row.has(Text(number))) else panic("it came from these rows")
+}
+
+fn has_room_for(result: Measurement, part: Number) -> Bool {
+  is_wide = row_of(uncertainties, result.uncertainty) == 1
+  match row_of(parts, part) {
+    0 => true
+    1 => is_wide or row_of(values, result.value) == 2
+    2 => is_wide
+    else => false
+  }
+}
+
+fn sharings(facts: Facts) -> List<Sharing> {
+  facts.filter_map(((_, fact)) => if fact is :shared(sharing) { sharing } else { none })
+}
+
+fn is_allowed(sharing: Sharing, pilot: Lab, facts: Facts) -> Bool {
+  Sharing { lab, part } = sharing
+  all = sharings(facts)
+  all.count(other => other.lab == lab) == 1
+    and (lab == pilot or facts.any(((_, fact)) => fact is :shipment(to) and to.lab == lab))
+    and all.any(other => other.lab == pilot and row_of(parts, part) <= row_of(parts, other.part))
+    and not facts.any(((_, fact)) => {
+      fact is :result(result) and result.lab == lab and not has_room_for(result, part)
+    })
+}
+
 fn is_possible(facts: Facts) -> Bool {
   start = start_of(facts) else return facts.is_empty()
   if facts.count(((_, fact)) => fact is :start(_)) > 1 { return false }
@@ -76,7 +114,7 @@ fn is_possible(facts: Facts) -> Bool {
     if facts.count(((_, other)) => is_copy(other, result)) > 1 { return false }
   }
 
-  true
+  sharings(facts).all(sharing => is_allowed(sharing, start.pilot, facts))
 }
 
 // Returns none if the change has to be refused.
@@ -131,8 +169,13 @@ fn random_result(edit rng: Rng, lab: Lab, dates: Dates) -> Fact {
   })
 }
 
+fn random_sharing(edit rng: Rng) -> Fact {
+  :shared(Sharing { lab: labs[rng.below(3)], part: random_number(edit rng, parts) })
+}
+
 fn random_fact(edit rng: Rng, near: Int) -> Fact {
   if rng.below(16) == 0 { return random_start(edit rng, near) }
+  if rng.below(6) == 0 { return random_sharing(edit rng) }
   lab = labs[rng.below(3)]
   day = random_day(edit rng, near)
   match rng.below(4) {
@@ -152,7 +195,8 @@ fn random_rival(edit rng: Rng, facts: Facts) -> Fact? {
 fn random_replacement(edit rng: Rng, was: Fact, facts: Facts) -> Fact? {
   if rng.below(8) == 0 { return none }
   if was is :result(_) and random_rival(edit rng, facts) is some(rival) { return rival }
-  near = was.dates()[0].day
+  if was is :shared(_) and rng.below(8) > 0 { return random_sharing(edit rng) }
+  near = was.dates().first()?.day else 2
   if was is :start(_) and rng.below(4) > 0 { return random_start(edit rng, near) }
   random_fact(edit rng, near)
 }
@@ -199,6 +243,10 @@ fn expect_agrees(state: Comparison?, facts: Facts) {
   expect travelled == movements(facts)
   expect comparison.results.map(reported => (reported.entry, Fact.result(reported.measurement)))
     == facts.filter(((_, fact)) => fact is :result(_))
+  expect comparison.shares
+      .map((lab, share) => (share.entry, Fact.shared(Sharing { lab, part: share.part })))
+      .sorted_by(((entry, _)) => entry)
+    == facts.filter(((_, fact)) => fact is :shared(_))
 }
 
 // Tries random changes on both, and returns what kind each accepted one was.
@@ -208,7 +256,7 @@ fn compare_with_model(seed: u32) -> Set<Text> {
   var versions: List<Facts> = [facts]
   recorded_at = march(31).start_of_day()
   history.append(Entry { number: 1, recorded_at, change: :record(:start(start_at_npl())) })
-  for _ in 0..250 {
+  for _ in 0..320 {
     number = history.next_number()
     change = random_change(edit rng, facts, number)
     expected = model_change(facts, number, change)
@@ -251,6 +299,8 @@ test "the random changes record, correct and withdraw every kind of fact" {
   var kinds = Set<Text>()
   for seed in 0..20 { kinds.add_all(compare_with_model(u32(seed))) }
   for verb in ["record", "correct", "withdraw"] {
-    for kind in ["start", "shipment", "receipt", "result"] { expect kinds.has("{verb} a {kind}") }
+    for kind in ["start", "shipment", "receipt", "result", "shared part"] {
+      expect kinds.has("{verb} a {kind}")
+    }
   }
 }
