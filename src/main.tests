@@ -880,3 +880,38 @@ test "of a shared part and a result that clash, at once, only one is recorded" w
     check_concurrent("book shared NPL --uncertainty 0.1", other, reads: ["book status"])
   })
 }
+
+test "the status ends with the shared parts that stand" with scenarios {
+  after(traceable + ["correct 7 --reason digits shared NPL --uncertainty 4e-3"], () => {
+    expect output_of("status").ends_with("""
+          6  PTB  100.054  0.004  2020-04-11
+
+      entry  lab  shared
+          7  NPL    4e-3
+          8  PTB   0.003
+
+      """)
+    expect output_of("status --as-of 7").ends_with("entry  lab  shared\n    7  NPL   0.004\n")
+    for entry in [8, 7] { _ = output_of("withdraw {entry} --reason unsure") }
+    expect output_of("status").lines()[1..] == output_of("status --as-of 6").lines()[1..]
+  })
+}
+
+test "they're in entry order, even if the pilot's isn't first" with scenarios {
+  after(
+    [
+      start,
+      "ship LNE --on 2020-03-03",
+      "receive LNE --on 2020-03-04",
+      "ship PTB --on 2020-03-05",
+      "receive PTB --on 2020-03-06",
+      "ship NPL --on 2020-03-07",
+      "shared NPL --uncertainty 1",
+      "shared PTB --uncertainty 1",
+      "correct 1 --reason typo {start.replace("NPL", "PTB")}",
+    ],
+    () => {
+      expect output_of("status").ends_with("    7  NPL       1\n    8  PTB       1\n")
+    },
+  )
+}

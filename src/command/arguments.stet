@@ -24,7 +24,7 @@ pub type Command =
   | shared(lab: Label, Declaring)  // record the part of its uncertainty from the pilot's standard
   | correct(entry: EntryNumber, Correcting)  // put a new entry in place of an earlier one
   | withdraw(entry: EntryNumber, Withdrawing)  // strike out an earlier entry
-  | status(Viewing)  // show the trips and the results that stand
+  | status(Viewing)  // show the trips, and the results and shared parts that stand
   | drift(Viewing)  // fit a line to the pilot's results
   | scores(Viewing)  // score every participant's result against that line
   | report(lab: Label, Viewing)  // write one participant's report

@@ -1,7 +1,7 @@
-// Shows where the artefact is, where it has been, and the results that stand.
+// Shows where the artefact is, where it has been, and the results and shared parts that stand.
 import unicode
-import ledger/comparison { Comparison, Reported }
-import ledger/facts { Measurement }
+import ledger/comparison { Comparison, Reported, Share }
+import ledger/facts { Lab, Measurement }
 import ledger/route { Route }
 import ./entry_text { list_dates }
 
@@ -18,6 +18,7 @@ internal fn status(comparison: Comparison) -> Text {
 
   if not comparison.route.trips.is_empty() { text += "\n" + trip_table(comparison.route) }
   if not comparison.results.is_empty() { text += "\n" + result_table(comparison.results) }
+  if not comparison.shares.is_empty() { text += "\n" + share_table(comparison.shares) }
   text
 }
 
@@ -40,4 +41,14 @@ fn result_table(results: [Reported]) -> Text {
   }
 
   unicode.format_table(rows, [:right, :left, :right, :right])
+}
+
+fn share_table(shares: Map<Lab, Share>) -> Text {
+  var rows: List<List<Text>> = [["entry", "lab", "shared"]]
+  for MapEntry { key: lab, value: share } in shares.entry_list()
+      .sorted_by(item => item.value.entry) {
+    rows.push(["{share.entry}", lab, "{share.part}"])
+  }
+
+  unicode.format_table(rows, [:right, :left, :right])
 }
