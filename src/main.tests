@@ -915,3 +915,19 @@ test "they're in entry order, even if the pilot's isn't first" with scenarios {
     },
   )
 }
+
+test "a shared part changes the scores until it's withdrawn" with scenarios {
+  after(traceable + ["withdraw 8 --reason unsure", "withdraw 7 --reason unsure"], () => {
+    // In thousandths, the variances are 16 + 47.2, 16 + 17 + 4², and 7 + 17 + 1².
+    for (entry, row) in [
+      (6, "0.0159  0.88  pass"),
+      (7, "0.0140  1.00  pass"),
+      (8, "0.0100  1.40  FAIL"),
+      (9, "0.0140  1.00  pass"),
+      (10, "0.0159  0.88  pass"),
+    ] {
+      expect output_of("scores --as-of {entry}")
+        .ends_with("6  PTB  40.00  100.054  100.0400     0.0140  {row} (extrapolated)\n")
+    }
+  })
+}

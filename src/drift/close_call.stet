@@ -1,8 +1,9 @@
 // Settles the verdict on a result whose En is near 1 or -1. Floats can't: they'd fail about half of
 // the results that are exactly on the limit, and a laboratory's round numbers can put it there.
 // This solves the normal equations in fractions, from the numbers as they were written.
-import ledger/facts { Measurement }
+import ledger/facts { Measurement, Number }
 import ledger/fraction { Fraction }
+import ledger/parts
 
 // Nothing is divided by the determinant, which would make the denominators grow. So the line is
 // (intercept + slope * day) / determinant.
@@ -15,16 +16,17 @@ internal type ExactLine {
   slope: Fraction,
   // The determinant, times the square of the Birge ratio if that's above 1.
   widened: Fraction,
+  pilots_part: Number?,
 }
 
 data ExactPoint { day: Fraction, value: Fraction, variance: Fraction }
 
-fn exact_point(measurement: Measurement) -> ExactPoint {
+fn exact_point(measurement: Measurement, part: Number?) -> ExactPoint {
   total = measurement.dates.sum(date => date.day_number())
   ExactPoint {
     day: Fraction.whole(total).times(Fraction.whole(measurement.dates.size).inverse()),
     value: Fraction.of(measurement.value),
-    variance: Fraction.of(measurement.uncertainty).squared(),
+    variance: parts.own_variance(measurement, part),
   }
 }
 
@@ -35,8 +37,8 @@ fn weighted_sum(points: [ExactPoint], term: fn(ExactPoint) -> Fraction) -> Fract
 }
 
 // The repeats have to be on at least two different days.
-internal fn ExactLine.fit(repeats: [Measurement]) -> ExactLine {
-  points = repeats.map(exact_point)
+internal fn ExactLine.fit(repeats: [Measurement], pilots_part: Number?) -> ExactLine {
+  points = repeats.map(repeat => exact_point(repeat, pilots_part))
   weights = weighted_sum(points, _ => Fraction.whole(1))
   days = weighted_sum(points, point => point.day)
   values = weighted_sum(points, point => point.value)
@@ -53,16 +55,17 @@ internal fn ExactLine.fit(repeats: [Measurement]) -> ExactLine {
     determinant.times(values_squared).minus(intercept.times(values)).minus(slope.times(products))
   scatter = misfit.times(Fraction.whole(max(1, points.size - 2)).inverse())
   widened = if scatter.is_at_most(determinant) { determinant } else { scatter }
-  ExactLine { weights, days, days_squared, determinant, intercept, slope, widened }
+  ExactLine { weights, days, days_squared, determinant, intercept, slope, widened, pilots_part }
 }
 
 // Whether the deviation is at most twice its uncertainty. Both sides are multiplied by the
 // determinant, and squared.
-internal fn ExactLine.passes(self, measurement: Measurement) -> Bool {
-  ExactPoint { day, value, variance } = exact_point(measurement)
+internal fn ExactLine.passes(self, measurement: Measurement, part: Number?) -> Bool {
+  ExactPoint { day, value, variance } = exact_point(measurement, part)
   deviation = @determinant.times(value).minus(@intercept).minus(@slope.times(day))
   spread_about_day = @days_squared.minus(@days.times(day).times(Fraction.whole(2)))
     .plus(@weights.times(day.squared()))
-  combined = @determinant.squared().times(variance).plus(@widened.times(spread_about_day))
+  beside_fit = variance.plus(parts.unshared(@pilots_part, part).squared())
+  combined = @determinant.squared().times(beside_fit).plus(@widened.times(spread_about_day))
   deviation.squared().is_at_most(combined.times(Fraction.whole(4)))
 }

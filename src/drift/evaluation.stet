@@ -3,16 +3,18 @@ pub module
 
 import time { Date }
 import ledger/comparison { Comparison, Reported }
-import ledger/facts { Measurement }
+import ledger/facts { Measurement, Number }
+import ledger/parts
 import ./close_call { ExactLine }
 import ./fit { Line, Point }
-import ./score { Score }
+import ./score { Score, Standard }
 
-pub data Scored { reported: Reported, day: F64, score: Score, passes: Bool }
+pub data Scored { reported: Reported, shared_part: Number?, day: F64, score: Score, passes: Bool }
 
 // Days are counted from `began`.
 pub type Evaluation {
   pub readonly began: Date,
+  pub readonly pilots_part: Number?,
   pub readonly line: Line,
   pub readonly repeats: List<Reported>,
   pub readonly scored: List<Scored>,
@@ -27,26 +29,31 @@ pub TooFewRepeats is Shown {
 }
 
 pub fn Evaluation.of(comparison: Comparison) -> Evaluation {
+  spec declared = comparison.shared_part(comparison.route.pilot)
   claim succeeds
     == (Line.fit(
       comparison.results
         .filter(item => item.measurement.lab == comparison.route.pilot)
-        .map(item => point_of(item.measurement, comparison.route.began))
+        .map(item => own_point_of(item.measurement, declared, comparison.route.began))
     ) is not none)
 
-  claim if succeeds { result.began == comparison.route.began }
+  claim if succeeds {
+    result.began == comparison.route.began and result.pilots_part == declared
+  }
 
-  // The line comes from the pilot's results, and from no others.
+  // The line comes from the pilot's results, with their own parts, and from no others.
   claim if succeeds {
     result.repeats
         == comparison.results.filter(item => item.measurement.lab == comparison.route.pilot)
       and identical(
-        Line.fit(result.repeats.map(item => point_of(item.measurement, result.began))),
+        Line.fit(
+          result.repeats.map(item => own_point_of(item.measurement, declared, result.began))
+        ),
         some(result.line),
       )
   }
 
-  // Every other result is scored, once, and on its own day.
+  // Every other result is scored, once, on its own day, and with its own laboratory's shared part.
   claim if succeeds {
     result.scored.map(item => item.reported)
       == comparison.results.filter(item => item.measurement.lab != comparison.route.pilot)
@@ -54,8 +61,11 @@ pub fn Evaluation.of(comparison: Comparison) -> Evaluation {
 
   claim if succeeds {
     every item in result.scored {
-      point = point_of(item.reported.measurement, result.began)
-      identical(item.day, point.day) and identical(item.score, Score.of(point, result.line))
+      part = comparison.shared_part(item.reported.measurement.lab)
+      point = own_point_of(item.reported.measurement, part, result.began)
+      item.shared_part == part
+        and identical(item.day, point.day)
+        and identical(item.score, Score.of(point, result.line, standard_for(declared, part)))
     }
   }
 
@@ -71,17 +81,29 @@ pub fn Evaluation.of(comparison: Comparison) -> Evaluation {
   pilot = comparison.route.pilot
   repeats = comparison.results.filter(reported => reported.measurement.lab == pilot)
   others = comparison.results.filter(reported => reported.measurement.lab != pilot)
-  line = Line.fit(repeats.map(repeat => point_of(repeat.measurement, began)))
+  pilots_part = comparison.shared_part(pilot)
+  line = Line.fit(repeats.map(repeat => own_point_of(repeat.measurement, pilots_part, began)))
     else fail TooFewRepeats {}
-  exact_line = ExactLine.fit(repeats.map(repeat => repeat.measurement))
+  exact_line = ExactLine.fit(repeats.map(repeat => repeat.measurement), pilots_part)
   scored = others.map(reported => {
-    point = point_of(reported.measurement, began)
-    score = Score.of(point, line)
-    passes = score.clearly_passes() else exact_line.passes(reported.measurement)
-    Scored { reported, day: point.day, score, passes }
+    shared_part = comparison.shared_part(reported.measurement.lab)
+    point = own_point_of(reported.measurement, shared_part, began)
+    score = Score.of(point, line, standard_for(pilots_part, shared_part))
+    passes = score.clearly_passes() else exact_line.passes(reported.measurement, shared_part)
+    Scored { reported, shared_part, day: point.day, score, passes }
   })
 
-  Evaluation { began, line, repeats, scored }
+  Evaluation { began, pilots_part, line, repeats, scored }
+}
+
+fn standard_for(pilots_part: Number?, part: Number?) -> Standard {
+  pilots = pilots_part else return Standard {}
+  Standard { uncertainty: pilots.float(), unshared: parts.unshared(pilots, part).float() }
+}
+
+// The result, with its own part in place of its whole uncertainty.
+fn own_point_of(measurement: Measurement, part: Number?, began: Date) -> Point {
+  Point { ..point_of(measurement, began), uncertainty: parts.own_uncertainty(measurement, part) }
 }
 
 // A result is a mean over its dates, and a line's mean over some days is its value on their mean.

@@ -1,4 +1,4 @@
-import ledger/facts { Lab, Movement, Number, Start }
+import ledger/facts { Lab, Movement, Number, Sharing, Start }
 
 fn march(day: Int) -> Date { Date.of(2026, 3, day) else panic("March has no day {day}") }
 
@@ -9,6 +9,10 @@ fn Comparison.measure(edit self, lab: Lab, days: [Int], value: Str, uncertainty:
     value: Number(value),
     uncertainty: Number(uncertainty),
   })
+}
+
+fn Comparison.declare(edit self, lab: Lab, part: Str) {
+  @share(@shares.size + 1, Sharing { lab, part: Number(part) })
 }
 
 fn Comparison.hand_to(edit self, lab: Lab, day: Int) {
@@ -93,7 +97,8 @@ test "a result fails beyond twice the deviation's uncertainty, on either side" {
 data Planned { days: List<Int>, steps_off: Int = 0, uncertainty: Int }
 
 // The pilot's results, and a result of LNE's whose deviation equals its expanded uncertainty.
-data Tie { repeats: List<Planned>, result: Planned }
+// The shared parts are in steps too, and 0 means that there's no entry.
+data Tie { repeats: List<Planned>, result: Planned, pilots_part: Int = 0, part: Int = 0 }
 
 const ties: List<Tie> = [
   // At the line's center, its variance is 16 / 2.
@@ -116,6 +121,40 @@ const ties: List<Tie> = [
     ],
     result: Planned { days: [12], steps_off: 10, uncertainty: 3 },
   },
+  // The own parts are 5 and 9, and the line is read on the second's day. The variance is 64 + 81 +
+  // 12².
+  Tie {
+    repeats: [Planned { days: [1], uncertainty: 13 }, Planned { days: [1, 23], uncertainty: 15 }],
+    result: Planned { days: [12], steps_off: 34, uncertainty: 8 },
+    pilots_part: 12,
+  },
+  // The repeats' own parts are 3, and the Birge ratio is 8. The variance is 9 + 144 + (4 - 0)².
+  Tie {
+    repeats: scattered_repeats,
+    result: Planned { days: [12], steps_off: 26, uncertainty: 3 },
+    pilots_part: 4,
+  },
+  // Here it's (25 - 4) + 144 + (4 - 2)².
+  Tie {
+    repeats: scattered_repeats,
+    result: Planned { days: [12], steps_off: 26, uncertainty: 5 },
+    pilots_part: 4,
+    part: 2,
+  },
+  // All of the pilot's part cancels, and leaves (9² - 7²) + (9² - 7²), which is below u².
+  Tie {
+    repeats: [Planned { days: [1], uncertainty: 13 }, Planned { days: [1, 23], uncertainty: 9 }],
+    result: Planned { days: [12], steps_off: 16, uncertainty: 9 },
+    pilots_part: 7,
+    part: 7,
+  },
+]
+
+const scattered_repeats: List<Planned> = [
+  Planned { days: [1], steps_off: 24, uncertainty: 5 },
+  Planned { days: [1], steps_off: -24, uncertainty: 5 },
+  Planned { days: [23], uncertainty: 5 },
+  Planned { days: [22, 24], uncertainty: 5 },
 ]
 
 // Any level and rate of drift, in any unit.
@@ -141,14 +180,21 @@ fn Scale.measurement(self, lab: Lab, plan: Planned, nudge: Int = 0) -> Measureme
 test "a result passes up to its expanded uncertainty, and no further" (scale: Scale) {
   tie = each(ties)
   var comparison = unmeasured()
+  for (lab, part) in [("NPL", tie.pilots_part), ("LNE", tie.part)] {
+    if part > 0 {
+      comparison.declare(lab, "{part * scale.step}e{scale.exponent}")
+    }
+  }
+
   for repeat in tie.repeats { comparison.accept(1, scale.measurement("NPL", repeat)) }
   for side in [-1, 1] {
     plan = Planned { ..tie.result, steps_off: side * tie.result.steps_off }
     for nudge in [-side, 0, side] { comparison.accept(1, scale.measurement("LNE", plan, nudge)) }
   }
 
-  expect Evaluation.of(comparison).scored.map(item => item.passes)
-    == [true, true, false, true, true, false]
+  scored = Evaluation.of(comparison).scored
+  expect scored.map(item => item.passes) == [true, true, false, true, true, false]
+  expect scored.all(item => (item.score.en().abs() - 1.0).abs() < 1e-5)
 }
 
 type Small = Int where 1 <= it <= 9
@@ -161,14 +207,38 @@ test "the exact line and the one in floats agree, away from the limit" (repeats:
     comparison.measure("NPL", [day], "{day}.0{repeat.value}", "0.0{repeat.uncertainty}")
   }
 
+  for (lab, part) in [("NPL", "0.009"), ("LNE", "0.002")][..each(0..3)] {
+    comparison.declare(lab, part)
+  }
+
   for step in 0..80 {
     comparison.measure("LNE", [11, 12], "{11_400 + 4 * step}e-3")
   }
 
   evaluation = Evaluation.of(comparison)
-  exact_line = ExactLine.fit(evaluation.repeats.map(repeat => repeat.measurement))
-  for Scored { reported, score, .. } in evaluation.scored {
+  exact_line =
+    ExactLine.fit(evaluation.repeats.map(repeat => repeat.measurement), evaluation.pilots_part)
+  for Scored { reported, shared_part, score, .. } in evaluation.scored {
     if (score.en().abs() - 1.0).abs() < 1e-9 { continue }
-    expect exact_line.passes(reported.measurement) == (score.en().abs() < 1.0)
+    expect exact_line.passes(reported.measurement, shared_part) == (score.en().abs() < 1.0)
   }
+}
+
+type Pairs = Int where 1 <= it <= 200
+
+test "no number of repeats averages down the error that a laboratory doesn't share" (pairs: Pairs) {
+  part = each(0, 1, 4)
+  var comparison = unmeasured()
+  comparison.declare("NPL", "4")
+  if part > 0 { comparison.declare("LNE", "{part}") }
+  for _ in 0..pairs {
+    for day in [1, 23] { comparison.measure("NPL", [day], "0", "5") }
+  }
+
+  comparison.measure("LNE", [12], "0", "5")
+  score = Evaluation.of(comparison).scored[0].score
+  fits = 9.0 / F64(2 * pairs)
+  expected = F64(25 - part * part) + fits + F64((4 - part).pow(2))
+  expect (score.deviation.uncertainty - expected.sqrt()).abs() < 1e-12
+  expect (score.reference.uncertainty - (fits + 16.0).sqrt()).abs() < 1e-12
 }

@@ -207,6 +207,8 @@ pub fn Comparison.check_has_no_share(self, sharing: Sharing) {
   fail ShareConflict.second_share(sharing.lab, known.entry)
 }
 
+pub fn Comparison.shared_part(self, lab: Lab) -> Number? { @shares.get(lab)?.part }
+
 // Leaves out the results of every participant but `lab`.
 pub fn Comparison.with_results_for(self, lab: Lab) -> Comparison {
   claim result.start() == @start() and result.route == @route
