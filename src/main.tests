@@ -931,3 +931,82 @@ test "a shared part changes the scores until it's withdrawn" with scenarios {
     }
   })
 }
+
+test "a report shows what the pilot's standard adds" with scenarios {
+  after(traceable[..7], () => {
+    expect output_of("report PTB") == """
+      R-17, piloted by NPL, as of entry 7. Unit: ohm.
+
+      Report for PTB
+        received 2020-04-05, still there
+
+      The drift is fitted to 2 results from the pilot. Day 0 is 2020-03-02.
+        level    100.0150 (u = 0.0021) on day 15.00
+        slope    0.00100 (u = 0.00014) per day
+        scatter  unknown, with only two results
+        shared   u = 0.004, from the pilot's standard
+
+      Entry 6, measured on 2020-04-11 (day 40.00)
+        result     100.054 (u = 0.004)
+        drift      100.0400 (u = 0.0057)
+        deviation  0.0140 (u = 0.0070), U(k=2) = 0.0140
+        En         1.00, pass (extrapolated)
+
+        source                  u  sensitivity  contribution
+        result             0.0040         1.00        0.0040
+        drift level        0.0021        -1.00        0.0021
+        drift slope       0.00014       -25.00        0.0035
+        pilot's standard   0.0040        -1.00        0.0040
+
+      """
+  })
+}
+
+test "it shows how much of that cancels for a laboratory that shares it" with scenarios {
+  after(traceable, () => {
+    expect output_of("report PTB").ends_with("""
+      Entry 6, measured on 2020-04-11 (day 40.00)
+        result     100.054 (u = 0.004, of which 0.003 is shared)
+        drift      100.0400 (u = 0.0057)
+        deviation  0.0140 (u = 0.0050), U(k=2) = 0.0100
+        En         1.40, FAIL (extrapolated)
+
+        source                  u  sensitivity  contribution
+        result             0.0026         1.00        0.0026
+        drift level        0.0021        -1.00        0.0021
+        drift slope       0.00014       -25.00        0.0035
+        pilot's standard   0.0040        -0.25        0.0010
+
+      """)
+    _ = output_of("correct 7 --reason typo shared NPL --uncertainty 3e-3")
+    expect output_of("report PTB")
+      .ends_with("pilot's standard   0.0030         0.00        0.0000\n")
+  })
+}
+
+test "the drift shows the pilot's shared part as written, and each whole u" with scenarios {
+  after(traceable + ["correct 7 --reason typo shared NPL --uncertainty 4.96e-3"], () => {
+    expect output_of("drift").ends_with("""
+        level    100.01500 (u = 0.00045) on day 15.00
+        slope    0.001000 (u = 0.000030) per day
+        scatter  unknown, with only two results
+        shared   u = 4.96e-3, from the pilot's standard
+
+      entry    day    value      u  residual
+          2   0.00  100.000  0.005    0.0000
+          3  30.00  100.030  0.005    0.0000
+
+      """)
+  })
+}
+
+test "no view shows a withdrawn shared part, and no report another participant's" with scenarios {
+  after(traceable[..7] + ["ship LNE --on 2020-04-12", "shared LNE --uncertainty 0.001"], () => {
+    expect output_of("report PTB").lines()[1..] == output_of("report PTB --as-of 8").lines()[1..]
+    for entry in [9, 7] { _ = output_of("withdraw {entry} --reason unsure") }
+    for view in ["drift", "scores", "report PTB"] {
+      before = output_of("{view} --as-of 6").replace("still there", "shipped 2020-04-12")
+      expect output_of(view).lines()[1..] == before.lines()[1..]
+    }
+  })
+}

@@ -1,5 +1,5 @@
-// A participant's report. It's sent to that laboratory, so it shows no other participant's name or
-// result.
+// A participant's report. It's sent to that laboratory, so it shows no other participant's name,
+// result or shared part.
 pub module
 
 import unicode
@@ -46,18 +46,19 @@ fn describe_result(evaluation: Evaluation, scored: Scored) -> Text {
   Measurement { dates, value, uncertainty, .. } = scored.reported.measurement
   score = scored.score
   expanded = rounded(score.expanded_uncertainty(), score.deviation.uncertainty)
+  of_which = if scored.shared_part is some(part) { ", of which {part} is shared" } else { "" }
   summary = """
     Entry {scored.reported.entry}, measured on {list_dates(dates)} (day {fixed(scored.day, 2)})
-      result     {value} (u = {uncertainty})
+      result     {value} (u = {uncertainty}{of_which})
       drift      {score_text.describe(score.reference)}
       deviation  {score_text.describe(score.deviation)}, U(k=2) = {expanded}
       En         {fixed(score.en(), 2)}, {score_text.verdict(evaluation, scored)}
 
     """
-  summary + "\n" + budget(score)
+  summary + "\n" + budget(score, has_standard: evaluation.pilots_part is not none)
 }
 
-fn budget(score: Score) -> Text {
+fn budget(score: Score, has_standard: Bool) -> Text {
   var rows: List<List<Text>> = [["  source", "u", "sensitivity", "contribution"]]
   for (source, term) in [
     ("result", score.measured),
@@ -72,14 +73,25 @@ fn budget(score: Score) -> Text {
     ])
   }
 
+  if has_standard {
+    rows.push([
+      "  pilot's standard",
+      rounded_uncertainty(score.standard.uncertainty),
+      fixed(score.standard.sensitivity(), 2),
+      rounded(score.standard.unshared, score.deviation.uncertainty),
+    ])
+  }
+
   unicode.format_table(rows, [:left, :right, :right, :right])
 }
 
-// Whoever else took part, and whatever they measured, a laboratory gets the same report, or the
-// same refusal.
+// Whoever else took part, and whatever they measured or share, a laboratory gets the same report,
+// or the same refusal.
 pub proof fn shows_nothing_of_others(lab: Lab, one: Comparison, other: Comparison) {
   require one.start() == other.start()
   require one.results_for(lab) == other.results_for(lab)
+  require one.shared_part(lab) == other.shared_part(lab)
+  require one.shared_part(one.route.pilot) == other.shared_part(other.route.pilot)
   require one.route.stays_at(lab) == other.route.stays_at(lab)
 
   claim if outcome(lab, one) returns first and outcome(lab, other) returns second {

@@ -31,13 +31,15 @@ internal fn describe_line(evaluation: Evaluation) -> Text {
     some(ratio) => "Birge ratio {fixed(ratio, 2)}"
   }
 
-  """
+  text = """
     The drift is fitted to {evaluation.repeats.size} results from the pilot. Day 0 is {evaluation.began}.
       level    {describe(line.level)} on day {fixed(line.center, 2)}
       slope    {describe(line.slope)} per day
       scatter  {scatter}
 
     """
+  part = evaluation.pilots_part else return text
+  text + "  shared   u = {part}, from the pilot's standard\n"
 }
 
 internal fn describe(estimate: Estimate) -> Text {
