@@ -5,10 +5,11 @@ import math
 import os
 import random
 import subprocess
-from decimal import Decimal, localcontext
+from decimal import Decimal, getcontext
 from fractions import Fraction
 
 BEGAN = datetime.date(2019, 1, 1)
+getcontext().prec = 80
 
 
 def run(book, command):
@@ -24,7 +25,7 @@ def exact_drift(repeats, day):
     """Returns the line's value on the day, and its variance."""
 
     def total(term):
-        return sum(term(x, y) / u**2 for x, y, u in repeats)
+        return sum(term(x, y) / variance for x, y, variance in repeats)
 
     s, sx, sy = total(lambda x, y: 1), total(lambda x, y: x), total(lambda x, y: y)
     sxx, sxy = total(lambda x, y: x * x), total(lambda x, y: x * y)
@@ -34,42 +35,55 @@ def exact_drift(repeats, day):
     return a + b * day, scale * (sxx - 2 * day * sx + day * day * s) / determinant
 
 
-def exact_en(repeats, day, value, uncertainty):
+def exact_en(repeats, day, value, beside_fit):
     drift, variance = exact_drift(repeats, day)
-    return float(value - drift) / (2 * math.sqrt(uncertainty**2 + variance))
+    return float(value - drift) / (2 * math.sqrt(beside_fit + variance))
 
 
-def value_with_en(en, repeats, day, uncertainty):
+def value_with_en(en, repeats, day, beside_fit):
     def decimal(fraction):
         return Decimal(fraction.numerator) / fraction.denominator
 
     drift, variance = exact_drift(repeats, day)
-    with localcontext() as context:
-        context.prec = 80
-        return decimal(drift) + Decimal(en) * 2 * decimal(uncertainty**2 + variance).sqrt()
+    return decimal(drift) + Decimal(en) * 2 * decimal(beside_fit + variance).sqrt()
 
 
-def check(book, nominal, least_uncertainty, decades):
+def check(book, nominal, least_uncertainty, decades, shared=None):
     rng = random.Random(book)
+    parts = {lab: Decimal(part) for lab, part in (shared or {}).items()}
+
+    def declare(lab):
+        if lab in parts:
+            run(book, f"shared {lab} --uncertainty {parts[lab]}")
+
+    def certify(lab, own):
+        """Returns a whole uncertainty with about that own part, and its variance beside the fit's."""
+        part, pilots = parts.get(lab, 0), parts.get("PILOT", 0)
+        whole = (own**2 + part**2).sqrt() if part else own
+        variance = Fraction(whole) ** 2 - Fraction(part) ** 2
+        return whole, variance + (Fraction(pilots) - Fraction(part)) ** 2
 
     def measure(lab, arrived):
         days = [arrived + rng.randrange(1, 20) for _ in range(rng.randrange(1, 4))]
         uncertainty = Decimal(least_uncertainty) * 10 ** rng.randint(0, decades)
         value = Decimal(nominal) + Decimal(least_uncertainty) * arrived / 10
         value += uncertainty * rng.randint(-200, 200) / 100
+        uncertainty, variance = certify(lab, uncertainty)
         dates = " ".join(f"--on {date(day)}" for day in days)
         run(book, f"result {lab} {dates} --value {value} --uncertainty {uncertainty}")
-        return Fraction(sum(days), len(days)), Fraction(value), Fraction(uncertainty)
+        return Fraction(sum(days), len(days)), Fraction(value), variance
 
     def move(lab, day):
         run(book, f"ship {lab} --on {date(day - 5)}")
         run(book, f"receive {lab} --on {date(day)}")
 
     run(book, f"start --artefact A --unit kg --pilot PILOT --on {BEGAN}")
+    declare("PILOT")
     repeats, results = [measure("PILOT", 0)], []
     for trip in range(5):
         move(f"LAB{trip}", 60 * trip + 30)
         results.append(measure(f"LAB{trip}", 60 * trip + 30))
+        declare(f"LAB{trip}")
         move("PILOT", 60 * trip + 60)
         repeats.append(measure("PILOT", 60 * trip + 60))
 
@@ -85,9 +99,10 @@ def check(book, nominal, least_uncertainty, decades):
     inside, outside = "0." + "9" * 20, "1." + "0" * 19 + "1"
     ens = [sign + en for en in ["0.8", "0.999", inside, outside, "1.001", "1.2"] for sign in "+-"]
     _, variance = exact_drift(repeats, 35)
-    uncertainty = Decimal(f"{float(least_uncertainty) + math.sqrt(variance):.1e}")
+    own = Decimal(f"{float(least_uncertainty) + math.sqrt(variance):.1e}")
+    uncertainty, beside_fit = certify("LAB0", own)
     for en in ens:
-        value = value_with_en(en, repeats, 35, Fraction(uncertainty))
+        value = value_with_en(en, repeats, 35, beside_fit)
         run(book, f"result LAB0 --on {date(35)} --value {value} --uncertainty {uncertainty}")
 
     verdicts = [line.split()[8] for line in run(book, "scores").splitlines()[-len(ens) :]]
@@ -99,3 +114,12 @@ check("finest", "1.000000123", "1.1e-13", decades=0)
 check("smallest", "0", "1e-30", decades=1)
 check("largest", "-9e29", "1e17", decades=1)
 check("lopsided", "0", "1e-30", decades=50)
+
+some = {"PILOT": "0.003", "LAB0": "0.001", "LAB1": "3e-3", "LAB3": "1e-30"}
+check("traceable", "10000.012", "0.0004", decades=1, shared=some)
+
+# No float can tell these shared parts from each other, or from the whole uncertainties.
+close = {"PILOT": "1e20", "LAB0": "99999999999999999999.999", "LAB1": "1e20"}
+check("cancelling", "10000.012", "0.0004", decades=1, shared=close)
+check("finest-own", "1.000000123", "1.1e-13", decades=0, shared={"PILOT": "1", "LAB0": "1"})
+check("smallest-own", "0", "1.1e-30", decades=1, shared={"PILOT": "2e-30", "LAB0": "1e-30"})
