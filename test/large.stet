@@ -1,10 +1,13 @@
 // Runs each command on a ledger about a hundred times the size of a large comparison's. The log is
 // written directly, since recording it a command at a time would be slow.
 import exec
+import io
 import json
 import tasks
 import time { Date }
-import ledger/facts { Change, Correction, Entry, Fact, Lab, Measurement, Movement, Number, Start }
+import ledger/facts {
+  Change, Correction, Entry, Fact, Lab, Measurement, Movement, Number, Sharing, Start,
+}
 import server/wal
 
 const round_trips = 3000
@@ -20,8 +23,10 @@ fn measured(lab: Lab, day: Int, value: Int) -> Fact {
   })
 }
 
+fn sharing(lab: Lab, part: Str) -> Change { :record(:shared(Sharing { lab, part: Number(part) })) }
+
 // The artefact's true value is the number of the day. Every tenth result is wrong, and corrected.
-fn changes() -> List<Change> {
+fn changes(all_share: Bool) -> List<Change> {
   var all: List<Change> = [
     :record(:start(Start { artefact: "K", unit: "g", pilot: "NPL", date: date(0) })),
   ]
@@ -39,6 +44,11 @@ fn changes() -> List<Change> {
           fact: measured(lab, day + 2, day + 2),
         }))
       }
+    }
+
+    if all_share {
+      if trip == 0 { all.push(sharing("NPL", "0.8")) }
+      all.push(sharing(participant, "0.6"))
     }
   }
 
@@ -67,9 +77,9 @@ fn check(command: Command, expected: Str, times: Int = 1) {
   if output.count(expected) != times { panic("`{expected}` wasn't printed {times} times") }
 }
 
-fn main() {
+fn check_commands(all_share: Bool) {
   program = Env.get("PROGRAM") else panic("PROGRAM isn't set")
-  all = changes()
+  all = changes(all_share)
   write_log(all)
   check("{program} book audit", "Replayed {all.size.with_commas()} entries")
   check("{program} book status", "has been at NPL")
@@ -86,4 +96,13 @@ fn main() {
     "{program} book correct {all.size + 3} --reason digits result NPL --on 2020-01-01 --value 1.0 --uncertainty 1",
     "entry {all.size + 4}:",
   )
+  if all_share {
+    check("{program} book shared PTB --uncertainty 0.8", "entry {all.size + 5}:")
+  }
+}
+
+fn main() {
+  check_commands(all_share: false)
+  io.remove_tree("book")
+  check_commands(all_share: true)
 }

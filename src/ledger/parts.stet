@@ -33,7 +33,19 @@ pub fn own_uncertainty(measurement: Measurement, part: Number?) -> F64 {
 
 // Whether the result can have that shared part.
 pub fn leaves_own_part(measurement: Measurement, part: Number) -> Bool {
-  is_below(part, measurement.uncertainty) and is_own_part_resolved(measurement, part)
+  is_below(part, measurement.uncertainty)
+    and (is_clearly_resolved(measurement, part) or is_own_part_resolved(measurement, part))
+}
+
+// Every replay of a correction checks all of the results again, so floats settle the easy ones. The
+// own part lies between the gap and the uncertainty. A gap that's ten times the lower limits, and
+// 1e-12 of the uncertainty, is too large for rounding to matter.
+fn is_clearly_resolved(measurement: Measurement, part: Number) -> Bool {
+  uncertainty = measurement.uncertainty.float()
+  gap = uncertainty - part.float()
+  uncertainty < 1e30
+    and gap > 1e-29
+    and gap > 1e-12 * max(uncertainty, measurement.value.float().abs())
 }
 
 // Whether the own part is within the limits on an uncertainty. Unlike `facts.is_resolved`, this is
