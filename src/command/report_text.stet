@@ -90,13 +90,15 @@ fn budget(score: Score, has_standard: Bool) -> Text {
 pub proof fn shows_nothing_of_others(lab: Lab, one: Comparison, other: Comparison) {
   require one.start() == other.start()
   require one.results_for(lab) == other.results_for(lab)
-  require one.shared_part(lab) == other.shared_part(lab)
-  require one.shared_part(one.route.pilot) == other.shared_part(other.route.pilot)
+  require one.shares.get(lab) == other.shares.get(lab)
+  require one.shares.get(one.route.pilot) == other.shares.get(other.route.pilot)
   require one.route.stays_at(lab) == other.route.stays_at(lab)
 
   claim if outcome(lab, one) returns first and outcome(lab, other) returns second {
     first == second
   }
+
+  prove identical(one.shares_for(lab), other.shares_for(lab))
 }
 
 type Outcome = written(Text) | too_few(TooFewRepeats) | refused(NoReport)

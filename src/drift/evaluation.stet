@@ -69,6 +69,20 @@ pub fn Evaluation.of(comparison: Comparison) -> Evaluation {
     }
   }
 
+  // With no shared parts, the line and the scores come from the whole uncertainties alone.
+  claim if succeeds and comparison.shares.is_empty() {
+    identical(
+      Line.fit(result.repeats.map(item => point_of(item.measurement, result.began))),
+      some(result.line),
+    )
+      and every item in result.scored {
+        identical(
+          item.score,
+          Score.of(point_of(item.reported.measurement, result.began), result.line),
+        )
+      }
+  }
+
   // Only a close call is left to the exact arithmetic.
   claim if succeeds {
     every item in result.scored {
@@ -85,8 +99,11 @@ pub fn Evaluation.of(comparison: Comparison) -> Evaluation {
   line = Line.fit(repeats.map(repeat => own_point_of(repeat.measurement, pilots_part, began)))
     else fail TooFewRepeats {}
   exact_line = ExactLine.fit(repeats.map(repeat => repeat.measurement), pilots_part)
+
+  // The closure is kept from the route, so that a report can be proved not to depend on it.
+  shares = comparison.shares
   scored = others.map(reported => {
-    shared_part = comparison.shared_part(reported.measurement.lab)
+    shared_part = shares.get(reported.measurement.lab)?.part
     point = own_point_of(reported.measurement, shared_part, began)
     score = Score.of(point, line, standard_for(pilots_part, shared_part))
     passes = score.clearly_passes() else exact_line.passes(reported.measurement, shared_part)
@@ -97,12 +114,22 @@ pub fn Evaluation.of(comparison: Comparison) -> Evaluation {
 }
 
 fn standard_for(pilots_part: Number?, part: Number?) -> Standard {
+  // Nothing but the two shared parts has a say, so neither the repeats nor their scatter do.
+  claim if pilots_part is some(pilots) {
+    identical(result.uncertainty, pilots.float())
+      and identical(result.unshared, parts.unshared(pilots, part).float())
+  }
+
   pilots = pilots_part else return Standard {}
   Standard { uncertainty: pilots.float(), unshared: parts.unshared(pilots, part).float() }
 }
 
 // The result, with its own part in place of its whole uncertainty.
 fn own_point_of(measurement: Measurement, part: Number?, began: Date) -> Point {
+  spec whole = point_of(measurement, began)
+  claim identical(result.day, whole.day) and identical(result.value, whole.value)
+  claim identical(result.uncertainty, parts.own_uncertainty(measurement, part))
+
   Point { ..point_of(measurement, began), uncertainty: parts.own_uncertainty(measurement, part) }
 }
 

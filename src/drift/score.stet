@@ -64,6 +64,13 @@ pub fn Score.of(point: Point, line: Line, standard: Standard = Standard {}) -> S
     ).sqrt(),
   )
 
+  claim if standard.unshared == 0.0 {
+    identical(
+      result.deviation.uncertainty,
+      (result.measured.variance() + result.level.variance() + result.slope.variance()).sqrt(),
+    )
+  }
+
   [value, level, slope] = Dual.variables([point.value, line.level.value, line.slope.value])
   reference = level + slope * (point.day - line.center)
   deviation = value - reference

@@ -2,7 +2,9 @@
 pub module
 
 import time { Date }
-import ./facts { EntryNumber, Label, Lab, Measurement, Movement, Number, Sharing, Start }
+import ./facts {
+  EntryNumber, Label, Lab, Measurement, Movement, Number, SharedPart, Sharing, Start,
+}
 import ./parts { is_below, leaves_own_part }
 import ./route { Route, Trip, with_arrival }
 
@@ -10,7 +12,7 @@ import ./route { Route, Trip, with_arrival }
 pub data Reported { entry: EntryNumber, measurement: Measurement }
 
 // A laboratory's shared part, with the entry that first recorded it.
-pub data Share { entry: EntryNumber, part: Number }
+pub data Share { entry: EntryNumber, part: SharedPart }
 
 pub type Comparison {
   pub readonly artefact: Label,
@@ -209,16 +211,29 @@ pub fn Comparison.check_has_no_share(self, sharing: Sharing) {
 
 pub fn Comparison.shared_part(self, lab: Lab) -> Number? { @shares.get(lab)?.part }
 
-// Leaves out the results of every participant but `lab`.
+// Leaves out the results and the shared part of every participant but `lab`.
 pub fn Comparison.with_results_for(self, lab: Lab) -> Comparison {
   claim result.start() == @start() and result.route == @route
   claim result.results == @results_for(lab)
+  claim identical(result.shares, @shares_for(lab))
 
   results = @results.filter(reported => {
     reported.measurement.lab == lab or reported.measurement.lab == @route.pilot
   })
 
-  Comparison { ..self, results }
+  Comparison { ..self, results, shares: @shares_for(lab) }
+}
+
+// A laboratory's own shared part, and the pilot's.
+pub fn Comparison.shares_for(self, lab: Lab) -> Map<Lab, Share> {
+  claim every name: Lab {
+    result.get(name) == if name == lab or name == @route.pilot { @shares.get(name) } else { none }
+  }
+
+  var shares = Map<Lab, Share>()
+  if @shares.get(@route.pilot) is some(pilots) { shares[@route.pilot] = pilots }
+  if @shares.get(lab) is some(own) { shares[lab] = own }
+  shares
 }
 
 // A laboratory's own results, and the pilot's.

@@ -4,11 +4,12 @@ pub module
 
 import time { Date }
 import ./comparison { Comparison, Reported }
-import ./facts { Change, Correction, Entry, EntryNumber, Fact, Lab, Measurement }
+import ./facts { Change, Correction, Entry, EntryNumber, Fact, Lab, Measurement, Sharing }
 import ./meaning {
-  Numbered, corrected, count_twice, has_exactly, itinerary_in, itinerary_of, last_word,
-  measurement_in, redirected, results_in, results_of, same_result, standing_facts,
+  Numbered, corrected, count_twice, has_exactly, has_share, itinerary_in, itinerary_of, last_word,
+  measurement_in, redirected, results_in, results_of, same_result, says_shared, standing_facts,
 }
+import ./parts { is_below }
 
 // The facts as corrected, without those that were withdrawn, in the order first recorded.
 type Standing = Map<EntryNumber, Fact>
@@ -161,7 +162,10 @@ pub fn History.replay(edit self, entry: Entry) {
       @check_is_not_verbatim(fact)
       check_has_happened(fact, entry.recorded_at)
       apply(edit @comparison, entry.number, fact)
+      spec before = @standing.entry_list()
       @standing[entry.number] = fact
+      prove @standing.entry_list() == before + [Numbered { key: entry.number, value: fact }]
+      prove has_exactly(@comparison, @standing.entry_list())
     }
     :correct(correction) => {
       standing = @standing_after(correction)
@@ -295,10 +299,10 @@ fn redirect_receipt(edit standing: Standing, shipment: EntryNumber, lab: Lab) {
 // later stay. So a rebuild goes in stages, and each rests only on those before it.
 type Stage = route | pilots_share | other_shares | results
 
-fn stage_of(fact: Fact, state: Comparison?) -> Stage {
+fn stage_of(fact: Fact, pilot: Lab?) -> Stage {
   match fact {
     :start(_) | :shipment(_) | :receipt(_) => :route
-    :shared(sharing) if sharing.lab == state?.route.pilot => :pilots_share
+    :shared(sharing) if sharing.lab == pilot => :pilots_share
     :shared(_) => :other_shares
     :result(_) => :results
   }
@@ -308,13 +312,43 @@ fn rebuild(standing: Standing) -> Comparison? {
   claim if succeeds { has_exactly(result, standing.entry_list()) }
 
   var state: Comparison? = none
-  for stage in Stage.all { apply_stage(edit state, standing, stage) }
+  apply_stage(edit state, standing, :route, pilot: none)
+  pilot = copy state?.route.pilot
+  apply_stage(edit state, standing, :pilots_share, pilot)
+  apply_stage(edit state, standing, :other_shares, pilot)
+  apply_stage(edit state, standing, :results, pilot)
   state
 }
 
-fn apply_stage(edit state: Comparison?, standing: Standing, stage: Stage) {
+// Whether `after` is `before`, with just those of the facts that belong to the stage.
+spec fn has_gained(
+  before: Comparison?,
+  after: Comparison?,
+  facts: [Numbered],
+  stage: Stage,
+  pilot: Lab?,
+) -> Bool {
+  itinerary_of(after)
+      == itinerary_of(before) + (if stage == :route { itinerary_in(facts) } else { [] })
+    and results_of(after)
+      == results_of(before) + (if stage == :results { results_in(facts) } else { [] })
+    and every entry: EntryNumber {
+      every sharing: Sharing {
+        has_share(after, entry, sharing)
+          == (has_share(before, entry, sharing)
+            or (says_shared(facts, entry, sharing) and stage_of(:shared(sharing), pilot) == stage))
+      }
+    }
+}
+
+fn apply_stage(edit state: Comparison?, standing: Standing, stage: Stage, pilot: Lab?) {
+  spec all = standing.entry_list()
+  claim if succeeds { has_gained(old state, state, all, stage, pilot) }
+
   for number, fact in standing {
-    if stage_of(fact, state) != stage { continue }
+    invariant has_gained(old state, state, all[..all.size - _rest.size()], stage, pilot)
+
+    if stage_of(fact, pilot) != stage { continue }
     apply(edit state, number, fact) catch e { fail Refusal.would_break(number, "{e}") }
   }
 }
@@ -340,6 +374,16 @@ fn apply(edit state: Comparison?, number: EntryNumber, fact: Fact) {
 
   claim if succeeds {
     results_of(state) == results_of(old state) + results_in(added)
+  }
+
+  claim if succeeds {
+    every entry: EntryNumber {
+      every sharing: Sharing {
+        has_share(state, entry, sharing)
+          == (has_share(old state, entry, sharing)
+            or (entry == number and fact == :shared(sharing)))
+      }
+    }
   }
 
   claim if fails { identical(state, old state) }
@@ -373,4 +417,20 @@ pub proof fn results_are_the_last_word(
     == facts.has(Numbered { key: entry, value: :result(measurement) })
   prove facts.has(Numbered { key: entry, value: :result(measurement) })
     == (history.standing.get(entry) == Fact.result(measurement))
+}
+
+// Whatever was recorded, corrected or withdrawn, some of a result's uncertainty is its own.
+pub proof fn shared_part_is_never_the_whole(history: History, one: Numbered, other: Numbered) {
+  require standing_facts(history.entries).has(one), standing_facts(history.entries).has(other)
+
+  claim if one.value is :result(measurement)
+      and other.value is :shared(sharing)
+      and sharing.lab == measurement.lab {
+    is_below(sharing.part, measurement.uncertainty)
+  }
+
+  if one.value is :result(measurement) and other.value is :shared(sharing) {
+    prove results_of(history.comparison).has(Reported { entry: one.key, measurement })
+    prove has_share(history.comparison, other.key, sharing)
+  }
 }

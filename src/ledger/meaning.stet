@@ -2,8 +2,8 @@
 // claims.
 pub module
 
-import ./comparison { Comparison, Reported }
-import ./facts { Correction, Entry, EntryNumber, Fact, Lab, Measurement, Movement }
+import ./comparison { Comparison, Reported, Share }
+import ./facts { Correction, Entry, EntryNumber, Fact, Lab, Measurement, Movement, Sharing }
 import ./route { Trip }
 
 // A fact, under the number of the entry that first recorded it.
@@ -37,9 +37,15 @@ pub spec fn redirected(facts: [Numbered], shipment: EntryNumber, lab: Lab) -> [N
   })
 }
 
-// Whether the comparison has just these facts, and in this order.
+// Whether the comparison has just these facts, with its movements and its results in this order.
 pub spec fn has_exactly(state: Comparison?, facts: [Numbered]) -> Bool {
-  itinerary_of(state) == itinerary_in(facts) and results_of(state) == results_in(facts)
+  itinerary_of(state) == itinerary_in(facts)
+    and results_of(state) == results_in(facts)
+    and every entry: EntryNumber {
+      every sharing: Sharing {
+        has_share(state, entry, sharing) == says_shared(facts, entry, sharing)
+      }
+    }
 }
 
 // An itinerary is the start, and then each shipment and receipt.
@@ -68,6 +74,15 @@ pub spec fn results_in(facts: [Numbered]) -> [Reported] {
   } else {
     none
   })
+}
+
+pub spec fn has_share(state: Comparison?, entry: EntryNumber, sharing: Sharing) -> Bool {
+  state is some(comparison)
+    and comparison.shares.get(sharing.lab) == Share { entry, part: sharing.part }
+}
+
+pub spec fn says_shared(facts: [Numbered], entry: EntryNumber, sharing: Sharing) -> Bool {
+  facts.has(Numbered { key: entry, value: :shared(sharing) })
 }
 
 // What was said last about an entry: by the latest correction of it, or else by the entry itself.
