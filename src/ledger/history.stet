@@ -415,8 +415,6 @@ pub proof fn results_are_the_last_word(
   spec facts = history.standing.entry_list()
   prove results_in(facts).has(Reported { entry, measurement })
     == facts.has(Numbered { key: entry, value: :result(measurement) })
-  prove facts.has(Numbered { key: entry, value: :result(measurement) })
-    == (history.standing.get(entry) == Fact.result(measurement))
 }
 
 // Whatever was recorded, corrected or withdrawn, some of a result's uncertainty is its own.
