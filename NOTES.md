@@ -1,5 +1,11 @@
 # Notes
 
+## Open question
+- May a report name the participant that the artefact came straight from, or went straight to? The ticket
+  on stays asks for every sender and destination, but rule 8 forbids that name, and the ticket doesn't
+  lift it. So the report says `another participant` there, and the coordinator still has to look that
+  name up in `status`. To print it, the owner would have to make an exception to rule 8.
+
 ## Rules that must always hold
 1. The artefact is never in two places at once, and its trips never overlap.
 2. A result is only accepted for dates when that laboratory held the artefact, and no later entry
@@ -19,6 +25,7 @@
 13. No standing result ever has a shared part as large as its uncertainty, whatever is recorded,
     corrected or withdrawn later.
 14. A ledger with no standing `shared` entry gives the same scores and reports as before there were any.
+15. What my report says about a stay is never at odds with the shipments and receipts that stand.
 
 ## Other rules that a user would notice
 - A laboratory holds the artefact from the day of its receipt through the day of the next shipment. If
@@ -78,6 +85,11 @@
   the pilot's is still scored, and is marked as extrapolated.
 - The verdict is exact, for the numbers as they were written. So an En of exactly 1 passes, and one of
   1.001 fails, though both are printed as 1.00.
+- A report has a line for each stay, earliest first, with the sender of the shipment that began it and the
+  destination of the one that ended it. The destination shows once that shipment is recorded, even if it
+  hasn't arrived. Until then the line says `still there`.
+- That line names the pilot as `status` spells it. Any other laboratory is `another participant`, even if
+  it has no result, or is the pilot's name mistyped.
 - A report may show entry numbers: its own, and the last one. They show how many other entries there
   are, but not whose they are or what they say.
 - A view never repairs the ledger, so an auditor's copy is never changed. It only syncs the files.
