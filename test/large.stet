@@ -86,6 +86,7 @@ fn check_commands(all_share: Bool) {
   check("{program} book drift", "fitted to {round_trips} results")
   check("{program} book scores", " 0.00  pass", round_trips)
   check("{program} book report LAB70", "0.00, pass")
+  check("{program} book report LAB70", "received {date(701)} from NPL, shipped {date(705)} to NPL")
   check("{program} book ship PTB --on 2020-01-01", "entry {all.size + 1}:")
   check("{program} book withdraw 4 --reason noisy", "entry {all.size + 2}:")
   check(

@@ -7,7 +7,7 @@ import drift/evaluation { Evaluation, Scored, TooFewRepeats }
 import drift/score { Score }
 import ledger/comparison { Comparison }
 import ledger/facts { Lab, Measurement }
-import ledger/route { Stay }
+import ledger/route { Party, Stay }
 import ./entry_text { list_dates }
 import ./figures { fixed, rounded, rounded_uncertainty }
 import ./score_text
@@ -27,19 +27,28 @@ internal fn report(lab: Lab, comparison: Comparison) -> Text {
   evaluation = Evaluation.of(comparison.with_results_for(lab))
   if lab == comparison.route.pilot { fail NoReport.is_pilot(lab) }
   if evaluation.scored.is_empty() { fail NoReport.no_result(lab) }
-  write_report(lab, comparison.route.stays_at(lab), evaluation)
+  write_report(lab, comparison.route.pilot, comparison.route.stays_at(lab), evaluation)
 }
 
-fn write_report(lab: Lab, stays: [Stay], evaluation: Evaluation) -> Text {
+fn write_report(lab: Lab, pilot: Lab, stays: [Stay], evaluation: Evaluation) -> Text {
   var text = "\nReport for {lab}\n"
-  for stay in stays {
-    departure = if stay.shipped is some(day) { "shipped {day}" } else { "still there" }
-    text += "  received {stay.received}, {departure}\n"
-  }
-
+  for stay in stays { text += "  {describe_stay(stay, pilot)}\n" }
   text += "\n" + score_text.describe_line(evaluation)
   for scored in evaluation.scored { text += "\n" + describe_result(evaluation, scored) }
   text
+}
+
+fn describe_stay(stay: Stay, pilot: Lab) -> Text {
+  arrival = "received {stay.received} from {describe_party(stay.from, pilot)}"
+  departure = stay.departure else return "{arrival}, still there"
+  "{arrival}, shipped {departure.shipped} to {describe_party(departure.to, pilot)}"
+}
+
+fn describe_party(party: Party, pilot: Lab) -> Text {
+  match party {
+    :pilot => pilot
+    :another_participant => "another participant"
+  }
 }
 
 fn describe_result(evaluation: Evaluation, scored: Scored) -> Text {

@@ -140,8 +140,14 @@ pub fn Route.holder(self, day: Date) -> Lab? {
   if trip.received is some(received) and received <= day { trip.to } else { none }
 }
 
+// Who sent the artefact to a participant, or was sent it next. A stay goes in that participant's
+// report, so it has no place for another's name.
+pub type Party = pilot | another_participant
+
+pub data Departure { shipped: Date, to: Party }
+
 // From a receipt at a laboratory until the next shipment, if there has been one.
-pub data Stay { received: Date, shipped: Date? }
+pub data Stay { received: Date, from: Party, departure: Departure? }
 
 pub fn Route.stays_at(self, lab: Lab) -> List<Stay> {
   claim result == range_list(0, @trips.size).filter_map(at => @stay_after(at, lab))
@@ -150,17 +156,28 @@ pub fn Route.stays_at(self, lab: Lab) -> List<Stay> {
   for at, trip in @trips {
     if trip.to != lab { continue }
     received = trip.received else continue
-    stays.push(Stay { received, shipped: @trips.get(at + 1)?.shipped })
+    sender = if at == 0 { @pilot } else { @trips[at - 1].to }
+    departure =
+      @trips.get(at + 1).map(next => Departure { shipped: next.shipped, to: @party(next.to) })
+    stays.push(Stay { received, from: @party(sender), departure })
   }
 
   stays
+}
+
+fn Route.party(self, lab: Lab) -> Party {
+  if lab == @pilot { :pilot } else { :another_participant }
 }
 
 // The stay that a trip began, if it ended at `lab`.
 pub spec fn Route.stay_after(self, at: Int, lab: Lab) -> Stay? {
   trip = try @trips.get(at)
   if trip.to != lab { return none }
-  Stay { received: try trip.received, shipped: @trips.get(at + 1)?.shipped }
+  received = try trip.received
+  from: Party = if at > 0 and @trips[at - 1].to != @pilot { :another_participant } else { :pilot }
+  next = @trips.get(at + 1) else return Stay { received, from, departure: none }
+  to: Party = if next.to != @pilot { :another_participant } else { :pilot }
+  Stay { received, from, departure: Departure { shipped: next.shipped, to } }
 }
 
 pub proof fn never_in_two_places(route: Route, day: Date, one: Lab, other: Lab) {

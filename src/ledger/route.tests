@@ -44,10 +44,16 @@ test "a receipt has to match a shipment" {
 
 test "a laboratory's stays are those that have begun" {
   var route = round_trip()
-  first = Stay { received: march(8), shipped: march(12) }
+  first = Stay {
+    received: march(8),
+    from: :pilot,
+    departure: Departure { shipped: march(12), to: :pilot },
+  }
+
   route.ship("PTB", march(20))
   expect route.stays_at("PTB") == [first]
   route.receive("PTB", march(21))
-  expect route.stays_at("PTB") == [first, Stay { received: march(21), shipped: none }]
+  expect route.stays_at("PTB")
+    == [first, Stay { received: march(21), from: :pilot, departure: none }]
   expect route.stays_at("LNE").is_empty()
 }
