@@ -6,6 +6,7 @@ import ./facts {
 }
 import ./comparison { Comparison }
 import ./history { History }
+import ./route { Departure, Party, Stay }
 import ./samples { march, start_at_npl }
 
 type Facts = List<(Int, Fact)>
@@ -37,6 +38,35 @@ fn model_holder(facts: Facts, day: Int) -> Lab? {
   }
 
   holder
+}
+
+// Follows the artefact from hand to hand, and notes each time that `lab` gets it or sends it on.
+fn model_stays(facts: Facts, pilot: Lab, lab: Lab) -> List<Stay> {
+  var stays = List<Stay>(), sender = pilot
+  for (is_shipment, movement) in movements(facts) {
+    if not is_shipment {
+      if movement.lab == lab {
+        stays.push(Stay {
+          received: movement.date,
+          from: model_party(sender, pilot),
+          departure: none,
+        })
+      }
+
+      sender = movement.lab
+    } else if sender == lab {
+      stays[stays.size - 1].departure = Departure {
+        shipped: movement.date,
+        to: model_party(movement.lab, pilot),
+      }
+    }
+  }
+
+  stays
+}
+
+fn model_party(lab: Lab, pilot: Lab) -> Party {
+  if lab == pilot { :pilot } else { :another_participant }
 }
 
 // Each row is one number, in several spellings. So the model needn't read a number to compare it.
@@ -241,6 +271,12 @@ fn expect_agrees(state: Comparison?, facts: Facts) {
   }
 
   expect travelled == movements(facts)
+  for lab in labs {
+    if lab != route.pilot {
+      expect route.stays_at(lab) == model_stays(facts, route.pilot, lab)
+    }
+  }
+
   expect comparison.results.map(reported => (reported.entry, Fact.result(reported.measurement)))
     == facts.filter(((_, fact)) => fact is :result(_))
   expect comparison.shares
