@@ -180,6 +180,21 @@ pub spec fn Route.stay_after(self, at: Int, lab: Lab) -> Stay? {
   Stay { received, from, departure: Departure { shipped: next.shipped, to } }
 }
 
+// Whatever the other participants are called, a laboratory's stays are the same.
+pub proof fn stays_name_no_others(lab: Lab, one: Route, other: Route) {
+  require one.pilot == other.pilot and one.trips.size == other.trips.size
+  require every at, trip in one.trips {
+    trip == other.trips[at]
+      or (trip.to != lab
+        and trip.to != one.pilot
+        and other.trips[at].to != lab
+        and other.trips[at].to != one.pilot
+        and trip == Trip { ..other.trips[at], to: trip.to })
+  }
+
+  claim one.stays_at(lab) == other.stays_at(lab)
+}
+
 pub proof fn never_in_two_places(route: Route, day: Date, one: Lab, other: Lab) {
   claim if route.held(one, day) and route.held(other, day) { one == other }
 }
