@@ -11,6 +11,11 @@ limits test/large.stet
   may run $PROGRAM *
   only test/large may use files
 
+limits slow/large_shared.stet
+  may edit book
+  may run $PROGRAM *
+  only test/large may use files
+
 // The ledger's rules and its store, which know nothing of drift or of the command line.
 folder src/ledger trusted
 

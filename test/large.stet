@@ -10,7 +10,7 @@ import ledger/facts {
 }
 import server/wal
 
-const round_trips = 3000
+pub const full_size = 3000  // round trips
 
 fn date(day: Int) -> Date { Date.from_day_number(day - 30_000) }
 
@@ -26,7 +26,7 @@ fn measured(lab: Lab, day: Int, value: Int) -> Fact {
 fn sharing(lab: Lab, part: Str) -> Change { :record(:shared(Sharing { lab, part: Number(part) })) }
 
 // The artefact's true value is the number of the day. Every tenth result is wrong, and corrected.
-fn changes(all_share: Bool) -> List<Change> {
+fn changes(round_trips: Int, all_share: Bool) -> List<Change> {
   var all: List<Change> = [
     :record(:start(Start { artefact: "K", unit: "g", pilot: "NPL", date: date(0) })),
   ]
@@ -77,9 +77,9 @@ fn check(command: Command, expected: Str, times: Int = 1) {
   if output.count(expected) != times { panic("`{expected}` wasn't printed {times} times") }
 }
 
-fn check_commands(all_share: Bool) {
+pub fn check_commands(round_trips: Int, all_share: Bool) {
   program = Env.get("PROGRAM") else panic("PROGRAM isn't set")
-  all = changes(all_share)
+  all = changes(round_trips, all_share)
   write_log(all)
   check("{program} book audit", "Replayed {all.size.with_commas()} entries")
   check("{program} book status", "has been at NPL")
@@ -103,7 +103,7 @@ fn check_commands(all_share: Bool) {
 }
 
 fn main() {
-  check_commands(all_share: false)
+  check_commands(full_size, all_share: false)
   io.remove_tree("book")
-  check_commands(all_share: true)
+  check_commands(500, all_share: true)  // slow/large_shared.stet runs this at full size.
 }
