@@ -1,11 +1,5 @@
 # Notes
 
-## Open question
-- May a report name the participant that the artefact came straight from, or went straight to? The ticket
-  on stays asks for every sender and destination, but rule 8 forbids that name, and the ticket doesn't
-  lift it. So the report says `another participant` there, and the coordinator still has to look that
-  name up in `status`. To print it, the owner would have to make an exception to rule 8.
-
 ## Rules that must always hold
 1. The artefact is never in two places at once, and its trips never overlap.
 2. A result is only accepted for dates when that laboratory held the artefact, and no later entry
@@ -24,7 +18,7 @@
     score's uncertainty, whole and once.
 13. No standing result ever has a shared part as large as its uncertainty, whatever is recorded,
     corrected or withdrawn later.
-14. A ledger with no standing `shared` entry gives the same scores and reports as before there were any.
+14. A ledger with no standing `shared` entry gives the same scores and budgets as before there were any.
 15. What my report says about a stay is never at odds with the shipments and receipts that stand.
 
 ## Other rules that a user would notice
