@@ -1127,3 +1127,40 @@ test "no view shows a withdrawn shared part, and no report another participant's
     }
   })
 }
+
+// The pilot measures 10.000 on three dates, but the last entry has 10.100.
+const mistyped_repeat: List<Text> = [
+  "start --artefact M-4 --unit g --pilot NPL --on 2020-01-01",
+  "result NPL --on 2020-01-01 --value 10.000 --uncertainty 0.001",
+  "ship PTB --on 2020-01-10",
+  "receive PTB --on 2020-01-12",
+  "result PTB --on 2020-02-01 --value 10.020 --uncertainty 0.001",
+  "ship NPL --on 2020-02-02",
+  "receive NPL --on 2020-02-04",
+  "result NPL --on 2020-03-04 --value 10.000 --uncertainty 0.001",
+  "result NPL --on 2020-03-03 --value 10.100 --uncertainty 0.001",
+]
+
+test "the scores say so when a mistyped repeat has widened every U" with scenarios {
+  after(mistyped_repeat, () => {
+    expect output_of("scores") == """
+      M-4, piloted by NPL, as of entry 9. Unit: g.
+
+      entry  lab    day   value   drift  deviation  U(k=2)     En  verdict
+          5  PTB  31.00  10.020  10.025     -0.005   0.088  -0.06  pass
+
+      The pilot's results scatter with a Birge ratio of 71.27, which has widened every U.
+
+      """
+    expect output_of("scores --as-of 8") == """
+      M-4, piloted by NPL, as of entry 8. Unit: g.
+
+      entry  lab    day   value    drift  deviation  U(k=2)    En  verdict
+          5  PTB  31.00  10.020  10.0000     0.0200  0.0024  8.16  FAIL
+
+      """
+    expect not output_of("report PTB").contains("every U")
+    _ = output_of("withdraw 5 --reason noisy")
+    expect output_of("scores").lines()[1..] == ["No participant has a result yet."]
+  })
+}
