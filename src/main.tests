@@ -1164,3 +1164,50 @@ test "the scores say so when a mistyped repeat has widened every U" with scenari
     expect output_of("scores").lines()[1..] == ["No participant has a result yet."]
   })
 }
+
+// The pilot's four results have u = 6 steps. All are on the level but for a pair either side of
+// it, whose distance is this many 1e-20ths of a step beyond 6.
+table Excess | distance: i128               | ratio: Str | widens: Bool {
+  far_below  | -300_000_000_000_000_000_000 | "0.50"     | false
+  just_below | -1                           | "1.00"     | false
+  nothing    | 0                            | "1.00"     | false
+  just_above | 1                            | "1.00"     | true
+  far_above  | 900_000_000_000_000_000_000  | "2.50"     | true
+}
+
+type Step = Int where 1 <= it <= 999
+
+test "a pass that rests on scatter is never shown without saying so" (level: i16, step: Step)
+    with scenarios {
+  excess = each(Excess.all)
+  pair = [-1, 1].map(side => {
+    steps = side * (600_000_000_000_000_000_000 + excess.distance)
+    "{i128(level) * 100_000_000_000_000_000_000_000 + steps * step}e-23"
+  })
+
+  // With no widening, U is 10 steps, and this is a hair more than that from the level.
+  value = "{i128(Int(level) * 1000 + 10 * step) * 1_000_000_000_000_000_000_000_000_000 + 1}e-30"
+  after(
+    [
+      start,
+      "result NPL --on 2020-03-02 --value {pair[0]} --uncertainty {6 * step}e-3",
+      "result NPL --on 2020-03-02 --value {pair[1]} --uncertainty {6 * step}e-3",
+      "ship PTB --on 2020-03-05",
+      "receive PTB --on 2020-03-08",
+      "result PTB --on 2020-03-12 --value {value} --uncertainty {4 * step}e-3",
+      "ship NPL --on 2020-03-15",
+      "receive NPL --on 2020-03-18",
+      "result NPL --on 2020-03-22 --value {level} --uncertainty {6 * step}e-3",
+      "result NPL --on 2020-03-21 --on 2020-03-23 --value {level} --uncertainty {6 * step}e-3",
+    ],
+    () => {
+      scores = output_of("scores").lines()
+      expect scores[3].ends_with("pass") == excess.widens
+      note = "The pilot's results scatter with a Birge ratio of {excess.ratio}, which has widened every U."
+      expect scores[4..].join("\n") == if excess.widens { "\n{note}" } else { "" }
+
+      widened = if excess.widens { ", which has widened both uncertainties" } else { "" }
+      expect output_of("drift").lines().has("  scatter  Birge ratio {excess.ratio}{widened}")
+    },
+  )
+}
