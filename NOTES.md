@@ -20,6 +20,7 @@
     corrected or withdrawn later.
 14. A ledger with no standing `shared` entry gives the same scores and budgets as before there were any.
 15. What my report says about a stay is never at odds with the shipments and receipts that stand.
+16. `scores` never shows a verdict that rests on widened uncertainties without saying so.
 
 ## Other rules that a user would notice
 - A laboratory holds the artefact from the day of its receipt through the day of the next shipment. If
@@ -70,7 +71,8 @@
 - A score is En, with k = 2.
 - The pilot's repeats are weighted by their own parts, which are taken as independent.
 - If the repeats scatter more than those allow, the fit's uncertainty is multiplied by the Birge ratio.
-  Scatter never narrows it.
+  Scatter never narrows it. Whether the ratio is above 1 is decided exactly, so one that's printed as 1.00
+  may or may not be said to widen.
 - A deviation's variance is the result's own part squared, plus the fit's variance, plus (P − S)². The
   Birge ratio never widens that last term.
 - The `level` and `slope` lines leave P out, and the `drift` line of a report's result has all of it.

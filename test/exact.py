@@ -17,6 +17,11 @@ def run(book, command):
     return subprocess.run(words, check=True, capture_output=True, text=True).stdout
 
 
+def score_rows(book):
+    table = run(book, "scores").split("\n\n")[1]
+    return [line.split() for line in table.splitlines()[1:]]
+
+
 def date(day):
     return BEGAN + datetime.timedelta(days=day)
 
@@ -87,7 +92,7 @@ def check(book, nominal, least_uncertainty, decades, shared=None):
         move("PILOT", 60 * trip + 60)
         repeats.append(measure("PILOT", 60 * trip + 60))
 
-    rows = [line.split() for line in run(book, "scores").splitlines()[3:]]
+    rows = score_rows(book)
     assert len(rows) == len(results), rows
     for row, result in zip(rows, results):
         # En is printed to two places, and the rounding of floats may move it by 0.002.
@@ -105,7 +110,7 @@ def check(book, nominal, least_uncertainty, decades, shared=None):
         value = value_with_en(en, repeats, 35, beside_fit)
         run(book, f"result LAB0 --on {date(35)} --value {value} --uncertainty {uncertainty}")
 
-    verdicts = [line.split()[8] for line in run(book, "scores").splitlines()[-len(ens) :]]
+    verdicts = [row[8] for row in score_rows(book)[-len(ens) :]]
     assert verdicts == ["pass"] * 6 + ["FAIL"] * 6, (book, verdicts)
 
 

@@ -26,7 +26,7 @@ internal fn describe_line(evaluation: Evaluation) -> Text {
   line = evaluation.line
   scatter = match line.birge_ratio {
     none => "unknown, with only two results"
-    some(ratio) if ratio > 1.0 =>
+    some(ratio) if evaluation.widening is not none =>
       "Birge ratio {fixed(ratio, 2)}, which has widened both uncertainties"
     some(ratio) => "Birge ratio {fixed(ratio, 2)}"
   }
@@ -66,7 +66,19 @@ internal fn scores(evaluation: Evaluation) -> Text {
     ])
   }
 
-  "\n" + unicode.format_table(rows, [:right, :left, :right, :right, :right, :right, :right, :right])
+  scores_table =
+    unicode.format_table(rows, [:right, :left, :right, :right, :right, :right, :right, :right])
+  "\n" + scores_table + cautions(evaluation)
+}
+
+// What the verdicts rest on that their table doesn't show.
+fn cautions(evaluation: Evaluation) -> Text {
+  var text = ""
+  if evaluation.widening is some(ratio) {
+    text += "The pilot's results scatter with a Birge ratio of {fixed(ratio, 2)}, which has widened every U.\n"
+  }
+
+  if text.is_empty() { "" } else { "\n" + text }
 }
 
 internal fn verdict(evaluation: Evaluation, scored: Scored) -> Text {

@@ -58,6 +58,9 @@ internal fn ExactLine.fit(repeats: [Measurement], pilots_part: Number?) -> Exact
   ExactLine { weights, days, days_squared, determinant, intercept, slope, widened, pilots_part }
 }
 
+// Whether the Birge ratio is above 1.
+internal fn ExactLine.is_widened(self) -> Bool { not @widened.is_at_most(@determinant) }
+
 // Whether the deviation is at most twice its uncertainty. Both sides are multiplied by the
 // determinant, and squared.
 internal fn ExactLine.passes(self, measurement: Measurement, part: Number?) -> Bool {

@@ -16,6 +16,9 @@ pub type Evaluation {
   pub readonly began: Date,
   pub readonly pilots_part: Number?,
   pub readonly line: Line,
+  // The Birge ratio, if it has widened the line's uncertainties. That's decided exactly, since a
+  // verdict can rest on a ratio that a float can't tell from 1.
+  pub readonly widening: F64?,
   pub readonly repeats: List<Reported>,
   pub readonly scored: List<Scored>,
 }
@@ -99,6 +102,7 @@ pub fn Evaluation.of(comparison: Comparison) -> Evaluation {
   line = Line.fit(repeats.map(repeat => own_point_of(repeat.measurement, pilots_part, began)))
     else fail TooFewRepeats {}
   exact_line = ExactLine.fit(repeats.map(repeat => repeat.measurement), pilots_part)
+  widening = if exact_line.is_widened() { line.birge_ratio } else { none }
 
   // The closure is kept from the route, so that a report can be proved not to depend on it.
   shares = comparison.shares
@@ -110,7 +114,7 @@ pub fn Evaluation.of(comparison: Comparison) -> Evaluation {
     Scored { reported, shared_part, day: point.day, score, passes }
   })
 
-  Evaluation { began, pilots_part, line, repeats, scored }
+  Evaluation { began, pilots_part, line, widening, repeats, scored }
 }
 
 fn standard_for(pilots_part: Number?, part: Number?) -> Standard {
