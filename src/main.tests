@@ -112,6 +112,34 @@ test "the pilot is still the pilot when its name is pasted with a no-break space
   )
 }
 
+test "the pilot is still the pilot when its name is pasted with a minus sign" with scenarios {
+  after(
+    [
+      "start --artefact M-5 --unit g --pilot NMI-A --on 2020-01-01",
+      "result NMI-A --on 2020-01-01 --value 10.000 --uncertainty 0.001",
+      "result NMI-A --on 2020-01-03 --value 10.000 --uncertainty 0.001",
+      "ship PTB --on 2020-01-10",
+      "receive PTB --on 2020-01-12",
+      "result PTB --on 2020-02-01 --value 10.020 --uncertainty 0.001",
+    ],
+    () => {
+      pasted = "NMI\u{2212}A"
+      expect output_of("ship {pasted} --on 2020-02-02")
+        == "entry 7: shipped to NMI-A on 2020-02-02\n"
+      _ = output_of("receive {pasted} --on 2020-02-04")
+      _ = output_of("result {pasted} --on 2020-03-01 --value 10.000 --uncertainty 0.001")
+      expect output_of("scores").ends_with("8.51  FAIL\n")
+    },
+  )
+}
+
+test "the pilot is still the pilot when its name is pasted with a curly apostrophe" with scenarios {
+  after([`start --artefact M-6 --unit g --pilot "L'INM" --on 2020-01-01`], () => {
+    expect output_of("result L\u{2019}INM --on 2020-01-01 --value 10.000 --uncertainty 0.001")
+      == "entry 2: L'INM measured 10.000 (u = 0.001) on 2020-01-01\n"
+  })
+}
+
 // Ways to type a character that a reader would take for the same one.
 fn look_alikes(char: Char) -> List<Text> {
   match char {
