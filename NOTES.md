@@ -32,7 +32,10 @@
 - Participants aren't declared, so any new name is a new laboratory.
 - A laboratory's name is kept in capitals, and as it was first spelled. A later name means the same
   laboratory if it differs only in case, invisible characters, the kind or number of spaces, the kind of
-  dash, the width of letters, or the dot on a Turkish İ.
+  dash or apostrophe, the width of letters, or the dot on a Turkish İ. The minus sign is a dash, and the
+  apostrophes are the straight one, U+2018, U+2019 and U+02BC.
+- An older ledger may have two such spellings, which stay two laboratories. A typed name means the one that
+  it matches exactly, or else the first with the same minus signs and apostrophes, or else the first.
 - A laboratory may have several results, and each is scored alone. The pilot's aren't scored.
 - Two results are the same if they have the same laboratory and dates, and their values and their
   uncertainties are equal as numbers. So 100.0, +100.00 and 1e2 are one number, and so are 0, -0.0 and a

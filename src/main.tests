@@ -140,6 +140,35 @@ test "the pilot is still the pilot when its name is pasted with a curly apostrop
   })
 }
 
+// The build that took a minus sign for no dash wrote this ledger. Its pilot is NMI-A, and entries 7
+// to 9 have that name with U+2212.
+const two_spellings = embed "../test/two_spellings/"
+
+test "a ledger that has both spellings keeps two laboratories, until it's put right"
+    with scenarios {
+  after([], () => {
+    for (name, contents) in two_spellings { write_file("book/{name}", contents) }
+    expect output_of("scores") == """
+      M-5, piloted by NMI-A, as of entry 9. Unit: g.
+
+      entry  lab      day   value   drift  deviation  U(k=2)    En  verdict
+          6  PTB    31.00  10.020  10.000      0.020   0.042  0.47  pass (extrapolated)
+          9  NMI\u{2212}A  60.00  10.000  10.000      0.000   0.083  0.00  pass (extrapolated)
+
+      """
+    expect output_of("report nmi\u{2212}a").contains("Entry 9, ")
+    for command in [
+      "withdraw 9 --reason pasted",
+      "correct 7 --reason pasted ship NMI-A --on 2020-02-02",
+      "result NMI\u{2212}A --on 2020-03-01 --value 10.000 --uncertainty 0.001",
+    ] {
+      _ = output_of(command)
+    }
+
+    expect output_of("scores").ends_with("8.51  FAIL\n")
+  })
+}
+
 // Ways to type a character that a reader would take for the same one.
 fn look_alikes(char: Char) -> List<Text> {
   match char {

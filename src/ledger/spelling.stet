@@ -18,12 +18,23 @@ pub fn known_as(lab: Lab, route: Route) -> Lab {
   // An older ledger may have two names that read the same, and each has to stay within reach.
   if known.has(lab) { return lab }
   wanted = reading(lab)
-  known.first_where(name => reading(name) == wanted) else lab
+  alike = known.filter(name => reading(name) == wanted)
+  closest = close_reading(lab)
+  alike.first_where(name => close_reading(name) == closest) else alike.first() else lab
+}
+
+// Takes a minus sign for a dash too, and a curly apostrophe for a straight one.
+fn reading(name: Str) -> Text {
+  close_reading(name)
+    .replace("\u{2212}", "-")
+    .replace("\u{2018}", "'")
+    .replace("\u{2019}", "'")
+    .replace("\u{2bc}", "'")
 }
 
 // Leaves out the differences that a reader would overlook: case, invisible characters, the kinds
 // of space and dash, the width of letters, and the dot on a Turkish İ.
-fn reading(name: Str) -> Text {
+fn close_reading(name: Str) -> Text {
   var visible = ""
   for char in unicode.nfkd(unicode.upper(unicode.nfkd(name))).chars {
     if unicode.is_default_ignorable(char) { continue }

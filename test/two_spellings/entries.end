@@ -1,0 +1,2 @@
+
+1949331226 1479 10 1 15
