@@ -433,6 +433,28 @@ test "a damaged or shortened log is reported, and is left as it is" (position: u
   })
 }
 
+const length_not_noted =
+  "The ledger's length wasn't noted in this folder, so later entries may be missing.\n"
+
+const four_entries: List<Text> = [
+  "start --artefact M-7 --unit g --pilot NPL --on 2020-01-01",
+  "result NPL --on 2020-01-01 --value 10.000 --uncertainty 0.001",
+  "ship PTB --on 2020-01-10",
+  "receive PTB --on 2020-01-12",
+]
+
+test "the audit of a copy that a full disk cut short says that entries may be missing"
+    with scenarios {
+  after(four_entries, () => {
+    first_two = output_of("audit").lines()[..2].join("\n")
+    log = read_file_bytes("book/entries.0") else panic("the log was written")
+    write_file("book/entries.0", log[..400])
+    for name in ["entries.1", "entries.end"] { write_file("book/{name}", "") }
+    expect output_of("audit")
+      == "{first_two}\nReplayed 2 entries by the ledger's rules.\n{length_not_noted}"
+  })
+}
+
 test "whichever file is lost, the ledger goes on whole or is said to be damaged" with scenarios {
   was_killed = each(false, true)
   lost = each("0", "1", "end")
