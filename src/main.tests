@@ -455,6 +455,36 @@ test "the audit of a copy that a full disk cut short says that entries may be mi
   })
 }
 
+type LengthNote = whole | emptied | removed
+
+test "wherever a log is cut, no audit passes it off as whole" (position: u16) with scenarios {
+  note = each(LengthNote.all)
+  is_cut = each(false, true)
+  after(four_entries, () => {
+    (whole_audit, whole_status) = (output_of("audit"), output_of("status"))
+    expect whole_audit.ends_with("Replayed 4 entries by the ledger's rules.\n")
+    log = read_file_bytes("book/entries.0") else panic("the log was written")
+    if is_cut {
+      write_file("book/entries.0", log[..Int(position) % log.size])
+    }
+
+    if note == :emptied { write_file("book/entries.end", "") }
+    if note == :removed { remove_file("book/entries.end") }
+
+    audit = run("audit")
+    if is_cut and audit.exit_code == 3 { return }
+    expect audit.exit_code == 0
+    if note == :whole {
+      expect audit.stdout == whole_audit
+    } else if is_cut {
+      expect audit.stdout.ends_with("by the ledger's rules.\n{length_not_noted}")
+    } else {
+      expect audit.stdout == whole_audit + length_not_noted
+      expect output_of("status") == whole_status
+    }
+  })
+}
+
 test "whichever file is lost, the ledger goes on whole or is said to be damaged" with scenarios {
   was_killed = each(false, true)
   lost = each("0", "1", "end")
