@@ -92,4 +92,5 @@
 - A report may show entry numbers: its own, and the last one. They show how many other entries there
   are, but not whose they are or what they say.
 - A view never repairs the ledger, so an auditor's copy is never changed. It only syncs the files.
+- An `entries.end` that isn't a file, or is a link that can't be followed, counts as missing in an audit.
 - The ledger's files are private to the user who made them. Give an auditor a copy of the whole folder.

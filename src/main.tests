@@ -363,6 +363,10 @@ test "whatever fails, an entry is recorded once or not at all" with scenarios {
   after([start, repeat], () => check_survives_failures(command))
 }
 
+// entries.end is never synced, so a power loss leaves an audit with this line.
+const length_not_noted =
+  "The ledger's length wasn't noted in this folder, so later entries may be missing.\n"
+
 test "an entry that an audit shows after a kill survives a power loss" with scenarios {
   after([start, repeat], () => {
     simulate(replay: "crash(Disk.sync_yielding, 1)", () => {
@@ -371,7 +375,7 @@ test "an entry that an audit shows after a kill survives a power loss" with scen
 
     seen = output_of("audit")
     power_loss()
-    expect seen.contains("shipped to PTB") and output_of("audit") == seen
+    expect seen.contains("shipped to PTB") and output_of("audit") == seen + length_not_noted
   })
 }
 
@@ -388,7 +392,7 @@ test "an entry that's shown after a second kill survives a power loss" with scen
 
     seen = output_of("audit")
     power_loss()
-    expect seen.contains("Replayed 4 entries") and output_of("audit") == seen
+    expect seen.contains("Replayed 4 entries") and output_of("audit") == seen + length_not_noted
   })
 }
 
@@ -432,9 +436,6 @@ test "a damaged or shortened log is reported, and is left as it is" (position: u
     expect read_file_bytes("book/entries.0") == log
   })
 }
-
-const length_not_noted =
-  "The ledger's length wasn't noted in this folder, so later entries may be missing.\n"
 
 const four_entries: List<Text> = [
   "start --artefact M-7 --unit g --pilot NPL --on 2020-01-01",

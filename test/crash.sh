@@ -26,7 +26,7 @@ done
 # The writers that weren't killed all got their turn.
 test "$(cat confirmed.*.[1357] | wc -l)" -eq 40
 
-# Recovery by the next writer changes no earlier entry.
+# Recovery by the next writer changes no earlier entry. A kill may have left the length unnoted.
 "$PROGRAM" book ship PTB --on 2020-03-05 > /dev/null
 "$PROGRAM" book audit | sed '$d' | sed '$d' > recovered
-sed '$d' audit | diff - recovered
+grep -v "^The ledger's length wasn't noted" audit | sed '$d' | diff - recovered

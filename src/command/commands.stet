@@ -44,7 +44,7 @@ fn record(folder: Path, change: Change) -> Text {
 
 // Every view names the entry that it's as of, so that an auditor can make it again later.
 fn view<E>(folder: Path, viewing: Viewing, show: fn(Comparison) -> Text fails E) -> Text {
-  var history = store.load(folder)
+  var history = store.load(folder).history
   if viewing.as_of is some(last) { history = history.as_of(last) }
   comparison = history.comparison else fail Refusal.not_started
   status_text.heading(comparison, history.entries.size) + show(comparison)

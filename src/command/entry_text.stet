@@ -1,19 +1,22 @@
 // Puts the ledger's entries into words.
 import time { Date }
 import ledger/facts { Change, Entry, Fact }
-import ledger/history { History }
+import ledger/store { Loaded }
 
 internal fn confirmation(entry: Entry) -> Text {
   "entry {entry.number}: {describe(entry.change)}\n"
 }
 
-internal fn audit(history: History) -> Text {
+internal fn audit(loaded: Loaded) -> Text {
+  history = loaded.history
   var text = ""
   for entry in history.entries {
     text.add("{entry.number}  {time.format_ms(entry.recorded_at)}  {describe(entry.change)}\n")
   }
 
-  text + "Replayed {history.entries.size.with_noun("entry", "entries")} by the ledger's rules.\n"
+  text += "Replayed {history.entries.size.with_noun("entry", "entries")} by the ledger's rules.\n"
+  if loaded.is_length_noted { return text }
+  text + "The ledger's length wasn't noted in this folder, so later entries may be missing.\n"
 }
 
 internal fn list_dates(dates: [Date]) -> Text { dates.map(date => "{date}").join(", ") }

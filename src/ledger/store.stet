@@ -35,8 +35,11 @@ pub Trouble is Shown {
   }
 }
 
+// Unless the log's length was noted, one that has lost its last entries looks whole.
+pub data Loaded { history: History, is_length_noted: Bool }
+
 // Replays the ledger without changing any file.
-pub fn load(folder: Path) -> History {
+pub fn load(folder: Path) -> Loaded {
   claim never uses files except [files.read, take_turn, io.sync]
 
   _turn = take_turn(folder, is_reader: true)
@@ -49,7 +52,7 @@ pub fn load(folder: Path) -> History {
 
   // A start that was interrupted may have left an empty log, or part of one.
   if replay.history.entries.is_empty() { fail Trouble.no_ledger }
-  replay.history
+  Loaded { history: replay.history, is_length_noted: is_length_noted(folder) }
 }
 
 // Records the change as the next entry, with its laboratory's name as the ledger spells it, and
@@ -135,6 +138,12 @@ fn take_turn(folder: Path, is_reader: Bool) -> io.Lock {
   io.lock("{folder}/", shared: is_reader) catch e {
     fail if e.reason is :missing { Trouble.no_ledger } else { Trouble.disk("{e}") }
   }
+}
+
+// The log opens without a note that can't be reached, so that's no reason to fail here either.
+fn is_length_noted(folder: Path) -> Bool {
+  note = io.stat("{folder}/{log_name}.end") catch _ { return false }
+  note is some(file) and file.kind is :file and file.size > 0
 }
 
 fn has_file(folder: Path, name: Str) -> Bool {

@@ -18,7 +18,7 @@ fn forge(entry: Entry) {
 test "replay gives the entries that were appended" {
   first = start()
   second = append("book", :record(:result(measured("NPL", [2, 3], "100.20"))))
-  expect load("book").entries == [first, second]
+  expect load("book").history.entries == [first, second]
 }
 
 test "an entry is stamped with the time that it was recorded" {
@@ -44,7 +44,7 @@ test "a refused change leaves no entry" {
     reason: "the artefact is at NPL, and hasn't been shipped",
   }
 
-  expect load("book").entries == [first]
+  expect load("book").history.entries == [first]
 }
 
 test "only a start makes a ledger" {
@@ -86,7 +86,7 @@ test "the next write replaces a lost spare file, and keeps the entries" {
   io.remove("book/{log_name}.1")
   expect load("book") fails Trouble.file_lost
   expect start() fails Refused { .. }
-  expect load("book").entries == [first]
+  expect load("book").history.entries == [first]
 }
 
 test "a repeat isn't refused as recorded, if the disk may yet lose the first try" {
@@ -118,10 +118,28 @@ test "an auditor can read a copy that can't be written" {
   folder = io.Folder.open_to_edit("book")
   for name in io.list_names("book") { file_details.set_metadata(folder, name, mode: 0x100) }
   file_details.set_metadata(folder, mode: 0x140)
-  expect load("book").entries == [first]
+  expect load("book").history.entries == [first]
 
   Disk.sync_yielding.answer_next(:failed(each(:read_only, :unsupported, :invalid)))
-  expect load("book").entries == [first]
+  expect load("book").history.entries == [first]
+}
+
+test "a note of the length that can't be reached counts as none" {
+  first = start()
+  expect load("book").is_length_noted
+  io.remove("book/{log_name}.end")
+  if each(false, true) {
+    io.make_folders("book/{log_name}.end")
+  } else {
+    file_details.make_symlink_below(
+      io.Folder.open_to_edit("book"),
+      "{log_name}.end",
+      "{log_name}.end",
+    )
+  }
+
+  loaded = load("book")
+  expect loaded.history.entries == [first] and not loaded.is_length_noted
 }
 
 test "a ledger isn't shown if it can't be synced" {
@@ -146,7 +164,7 @@ test "a ledger that has lost both files isn't replaced by an empty one" {
 
 fn shown_by(edit disk: FakeDisk) -> List<Entry> {
   with Fs, Disk, FileInfo, FileControl = edit disk {
-    load("book").entries catch Trouble.no_ledger { [] }
+    load("book").history.entries catch Trouble.no_ledger { [] }
   }
 }
 
