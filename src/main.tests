@@ -1321,3 +1321,31 @@ test "a pass that rests on scatter is never shown without saying so" (level: i16
     },
   )
 }
+
+test "a steep drift gives the right scores, whenever the comparison started" with scenarios {
+  (began, day) =
+    each(("2014-01-01", "2253.00"), ("2020-03-01", "2.00"), ("0001-01-01", "737486.00"))
+  after(
+    [
+      "start --artefact M-8 --unit g --pilot NPL --on {began}",
+      "result NPL --on 2020-03-01 --on 2020-03-01 --on 2020-03-02 --value 0 --uncertainty 1e-13",
+      "ship PTB --on 2020-03-02",
+      "receive PTB --on 2020-03-03",
+      "result PTB --on 2020-03-03 --value 5.0000000000015 --uncertainty 6e-13",
+      "result PTB --on 2020-03-03 --value 4.9999999999982 --uncertainty 6e-13",
+      "ship NPL --on 2020-03-04",
+      "receive NPL --on 2020-03-05",
+      "result NPL --on 2020-03-05 --value 11 --uncertainty 1.1e-12",
+    ],
+    () => {
+      expect output_of("scores").lines()[3..] == [
+        "    5  PTB  {day}  5.0000000000015  5.00000000000000   0.00000000000150  0.00000000000157   0.96  pass",
+        "    6  PTB  {day}  4.9999999999982  5.00000000000000  -0.00000000000180  0.00000000000157  -1.15  FAIL",
+      ]
+
+      report = output_of("report PTB")
+      expect report.count("drift      5.00000000000000 (") == 2
+      expect report.contains(" 0.96, pass") and report.contains(" -1.15, FAIL")
+    },
+  )
+}
