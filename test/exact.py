@@ -114,6 +114,45 @@ def check(book, nominal, least_uncertainty, decades, shared=None):
     assert verdicts == ["pass"] * 6 + ["FAIL"] * 6, (book, verdicts)
 
 
+def check_steep(book, most_dates, has_early_repeat):
+    """The drift passes through 0 among the results, and each uncertainty is near its limit."""
+    rng = random.Random(book)
+
+    def record(lab, days, value, uncertainty):
+        dates = " ".join(f"--on {date(day)}" for day in days)
+        run(book, f"result {lab} {dates} --value {value} --uncertainty {uncertainty}")
+        return Fraction(sum(days), len(days)), Fraction(value), Fraction(uncertainty) ** 2
+
+    def on_the_drift(days):
+        value = 3 * Decimal(sum(days)) / len(days) - 4
+        uncertainty = abs(value) * Decimal("1.2e-13") + Decimal("1e-22")
+        return days, f"{value:.40f}", f"{uncertainty:.1e}"
+
+    def some_of(days):
+        return [rng.choice(days) for _ in range(rng.randint(3, most_dates))]
+
+    run(book, f"start --artefact A --unit kg --pilot PILOT --on {date(-700_000)}")
+    for lab, day in [("LAB", 0), ("PILOT", 2)]:
+        run(book, f"ship {lab} --on {date(day)}")
+        run(book, f"receive {lab} --on {date(day)}")
+
+    repeats = [record("PILOT", [-700_000], "0", "1e9")] if has_early_repeat else []
+    for days in [[0, 0, 4], some_of([0, 3]), some_of([3, 4]), [9]]:
+        repeats.append(record("PILOT", *on_the_drift(days)))
+
+    ens = []
+    for days in [[1, 1, 2], some_of([1, 1, 2]) + [1, 2, 2, 2], [2]]:
+        _, _, uncertainty = on_the_drift(days)
+        for en in ["0.8", "-0." + "9" * 12, "1." + "0" * 11 + "1", "-1.2"]:
+            day = Fraction(sum(days), len(days))
+            record("LAB", days, value_with_en(en, repeats, day, Fraction(uncertainty) ** 2), uncertainty)
+            ens.append(Fraction(en))
+
+    for row, en in zip(score_rows(book), ens, strict=True):
+        assert abs(Fraction(row[7]) - en) <= 0.007, (book, row, en)
+        assert row[8] == ("pass" if abs(en) <= 1 else "FAIL"), (book, row, en)
+
+
 check("ordinary", "10000.012", "0.0004", decades=1)
 check("finest", "1.000000123", "1.1e-13", decades=0)
 check("smallest", "0", "1e-30", decades=1)
@@ -128,3 +167,7 @@ close = {"PILOT": "1e20", "LAB0": "99999999999999999999.999", "LAB1": "1e20"}
 check("cancelling", "10000.012", "0.0004", decades=1, shared=close)
 check("finest-own", "1.000000123", "1.1e-13", decades=0, shared={"PILOT": "1", "LAB0": "1"})
 check("smallest-own", "0", "1.1e-30", decades=1, shared={"PILOT": "2e-30", "LAB0": "1e-30"})
+
+for most_dates in [3, 10, 300]:
+    for has_early_repeat in [False, True]:
+        check_steep(f"steep-{most_dates}-{has_early_repeat}", most_dates, has_early_repeat)

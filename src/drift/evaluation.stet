@@ -86,6 +86,14 @@ pub fn Evaluation.of(comparison: Comparison) -> Evaluation {
       }
   }
 
+  // Every verdict is the one in exact fractions, from the numbers as they were written.
+  claim if succeeds {
+    exact = ExactLine.fit(result.repeats.map(item => item.measurement), declared)
+    every item in result.scored {
+      item.passes == exact.passes(item.reported.measurement, item.shared_part)
+    }
+  }
+
   // Only a close call is left to the exact arithmetic.
   claim if succeeds {
     every item in result.scored {
@@ -172,6 +180,20 @@ pub fn Evaluation.is_extrapolated(self, day: F64) -> Bool {
 
   @repeats.all(repeat => point_of(repeat.measurement, @began).day < day)
     or @repeats.all(repeat => point_of(repeat.measurement, @began).day > day)
+}
+
+// Whenever the comparison started, the same results get the same scores, to the last bit.
+pub proof fn start_changes_no_score(one: Comparison, other: Comparison) {
+  require one.route.pilot == other.route.pilot
+  require one.results == other.results, identical(one.shares, other.shares)
+
+  claim if scores_in(one) returns first and scores_in(other) returns second {
+    identical(first, second)
+  }
+}
+
+fn scores_in(comparison: Comparison) -> List<Scored>? {
+  Evaluation.of(comparison).scored catch _ { none }
 }
 
 // The line is never read outside the span of the laboratory's own dates, but for rounding.

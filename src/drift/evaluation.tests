@@ -28,8 +28,9 @@ fn circulated() -> Comparison {
   comparison
 }
 
-fn unmeasured() -> Comparison {
-  var comparison = Comparison.new(Start { artefact: "K", unit: "g", pilot: "NPL", date: march(1) })
+fn unmeasured(days_early: Int = 0) -> Comparison {
+  date = Date.from_day_number(march(1).day_number() - days_early)
+  var comparison = Comparison.new(Start { artefact: "K", unit: "g", pilot: "NPL", date })
   for (lab, day) in [("PTB", 2), ("LNE", 10), ("NPL", 20), ("NIM", 25)] {
     comparison.hand_to(lab, day)
   }
@@ -166,8 +167,8 @@ data Scale {
 }
 
 // The nudge is far too small for a float to hold, and moves the value up by that many last digits.
-fn Scale.measurement(self, lab: Lab, plan: Planned, nudge: Int = 0) -> Measurement {
-  drift = Int(@level) + Int(@third_of_slope) * (3 * plan.days.sum() / plan.days.size)
+fn Scale.measurement(self, lab: Lab, plan: Planned, steepness: Int, nudge: Int = 0) -> Measurement {
+  drift = Int(@level) + steepness * Int(@third_of_slope) * (3 * plan.days.sum() / plan.days.size)
   digits = i128(drift + plan.steps_off * @step) * 1_000_000_000_000_000_000 + nudge
   Measurement {
     lab,
@@ -177,24 +178,48 @@ fn Scale.measurement(self, lab: Lab, plan: Planned, nudge: Int = 0) -> Measureme
   }
 }
 
-test "a result passes up to its expanded uncertainty, and no further" (scale: Scale) {
-  tie = each(ties)
-  var comparison = unmeasured()
-  for (lab, part) in [("NPL", tie.pilots_part), ("LNE", tie.part)] {
+// Scores a result that's just inside the limit, one on it and one just outside, on either side.
+fn Tie.scored(self, scale: Scale, steepness: Int = 1, days_early: Int = 0) -> List<Scored> {
+  var comparison = unmeasured(days_early)
+  for (lab, part) in [("NPL", @pilots_part), ("LNE", @part)] {
     if part > 0 {
       comparison.declare(lab, "{part * scale.step}e{scale.exponent}")
     }
   }
 
-  for repeat in tie.repeats { comparison.accept(1, scale.measurement("NPL", repeat)) }
-  for side in [-1, 1] {
-    plan = Planned { ..tie.result, steps_off: side * tie.result.steps_off }
-    for nudge in [-side, 0, side] { comparison.accept(1, scale.measurement("LNE", plan, nudge)) }
+  for repeat in @repeats {
+    comparison.accept(1, scale.measurement("NPL", repeat, steepness))
   }
 
-  scored = Evaluation.of(comparison).scored
+  for side in [-1, 1] {
+    plan = Planned { ..@result, steps_off: side * @result.steps_off }
+    for nudge in [-side, 0, side] {
+      comparison.accept(1, scale.measurement("LNE", plan, steepness, nudge))
+    }
+  }
+
+  Evaluation.of(comparison).scored
+}
+
+test "a result passes up to its expanded uncertainty, and no further" (scale: Scale) {
+  scored = each(ties).scored(scale)
   expect scored.map(item => item.passes) == [true, true, false, true, true, false]
   expect scored.all(item => (item.score.en().abs() - 1.0).abs() < 1e-5)
+}
+
+type DaysEarly = Int where 0 <= it <= 730_000
+
+test "so it does however steep the drift, and however early the start" (
+  scale: Scale,
+  days_early: DaysEarly,
+) {
+  // The last day's value comes near 1e13 steps, which is all that the limits allow.
+  steepness = 130_000_000_000 * scale.step / max(1, Int(scale.third_of_slope).abs())
+  tie = each(ties)
+  scored = tie.scored(scale, steepness, days_early)
+  expect scored.map(item => item.passes) == [true, true, false, true, true, false]
+  expect scored.all(item => (item.score.en().abs() - 1.0).abs() < 0.005)
+  expect scored.map(item => item.score) == tie.scored(scale, steepness).map(item => item.score)
 }
 
 type Small = Int where 1 <= it <= 9
