@@ -12,7 +12,8 @@
 7. My result stands as I gave it until an entry corrects or withdraws it.
 8. My report shows no other participant's name, result or `shared` entry.
 9. No result that I record or correct comes to count twice, however I write its numbers.
-10. Every ledger that opened before still opens, with the same scores.
+10. Every ledger that opened before still opens, with the same scores, except where rounding had made them
+    wrong.
 11. An entry that a view showed after a kill survives a power loss, however many crashes came before.
 12. However many repeats the pilot makes, the part of its standard's error that I don't share is in my
     score's uncertainty, whole and once.
@@ -21,6 +22,7 @@
 14. A ledger with no standing `shared` entry gives the same scores and budgets as before there were any.
 15. What my report says about a stay is never at odds with the shipments and receipts that stand.
 16. `scores` never shows a verdict that rests on widened uncertainties without saying so.
+17. My verdict is the exact one, however steep the drift, and whenever the comparison started.
 
 ## Other rules that a user would notice
 - A laboratory holds the artefact from the day of its receipt through the day of the next shipment. If
@@ -84,6 +86,7 @@
   the pilot's is still scored, and is marked as extrapolated.
 - The verdict is exact, for the numbers as they were written. So an En of exactly 1 passes, and one of
   1.001 fails, though both are printed as 1.00.
+- The start's date changes the days that a view shows, and none of a score's other figures.
 - A report has a line for each stay, earliest first, with the sender of the shipment that began it and the
   destination of the one that ended it. The destination shows once that shipment is recorded, even if it
   hasn't arrived. Until then the line says `still there`.

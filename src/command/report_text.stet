@@ -54,10 +54,11 @@ fn describe_party(party: Party, pilot: Lab) -> Text {
 fn describe_result(evaluation: Evaluation, scored: Scored) -> Text {
   Measurement { dates, value, uncertainty, .. } = scored.reported.measurement
   score = scored.score
+  day = evaluation.shown_day(scored.reported.measurement)
   expanded = rounded(score.expanded_uncertainty(), score.deviation.uncertainty)
   of_which = if scored.shared_part is some(part) { ", of which {part} is shared" } else { "" }
   summary = """
-    Entry {scored.reported.entry}, measured on {list_dates(dates)} (day {fixed(scored.day, 2)})
+    Entry {scored.reported.entry}, measured on {list_dates(dates)} (day {fixed(day, 2)})
       result     {value} (u = {uncertainty}{of_which})
       drift      {score_text.describe(score.reference)}
       deviation  {score_text.describe(score.deviation)}, U(k=2) = {expanded}

@@ -8,11 +8,11 @@ import ./figures { fixed, rounded, rounded_uncertainty }
 internal fn drift(evaluation: Evaluation) -> Text {
   var rows: List<List<Text>> = [["entry", "day", "value", "u", "residual"]]
   for repeat in evaluation.repeats {
-    point = point_of(repeat.measurement, evaluation.began)
+    point = point_of(repeat.measurement, evaluation.origin)
     residual = Score.of(point, evaluation.line).deviation.value
     rows.push([
       "{repeat.entry}",
-      fixed(point.day, 2),
+      fixed(evaluation.shown_day(repeat.measurement), 2),
       "{repeat.measurement.value}",
       "{repeat.measurement.uncertainty}",
       rounded(residual, point.uncertainty),
@@ -33,7 +33,7 @@ internal fn describe_line(evaluation: Evaluation) -> Text {
 
   text = """
     The drift is fitted to {evaluation.repeats.size} results from the pilot. Day 0 is {evaluation.began}.
-      level    {describe(line.level)} on day {fixed(line.center, 2)}
+      level    {describe(line.level)} on day {fixed(evaluation.shown_center(), 2)}
       slope    {describe(line.slope)} per day
       scatter  {scatter}
 
@@ -56,7 +56,7 @@ internal fn scores(evaluation: Evaluation) -> Text {
     rows.push([
       "{scored.reported.entry}",
       scored.reported.measurement.lab,
-      fixed(scored.day, 2),
+      fixed(evaluation.shown_day(scored.reported.measurement), 2),
       "{scored.reported.measurement.value}",
       rounded(score.reference.value, score.deviation.uncertainty),
       rounded(score.deviation.value, score.deviation.uncertainty),

@@ -5,15 +5,17 @@ import time { Date }
 import ledger/comparison { Comparison, Reported }
 import ledger/facts { Measurement, Number }
 import ledger/parts
-import ./close_call { ExactLine }
+import ./exact_line { ExactLine }
 import ./fit { Line, Point }
+import ./mean_date { MeanDate }
 import ./score { Score, Standard }
 
 pub data Scored { reported: Reported, shared_part: Number?, day: F64, score: Score, passes: Bool }
 
-// Days are counted from `began`.
 pub type Evaluation {
   pub readonly began: Date,
+  // The line's days and the scored ones are counted from here, and not from `began`.
+  pub readonly origin: MeanDate,
   pub readonly pilots_part: Number?,
   pub readonly line: Line,
   // The Birge ratio, if it has widened the line's uncertainties. That's decided exactly, since a
@@ -33,15 +35,15 @@ pub TooFewRepeats is Shown {
 
 pub fn Evaluation.of(comparison: Comparison) -> Evaluation {
   spec declared = comparison.shared_part(comparison.route.pilot)
+  spec pilots = comparison.results.filter(item => item.measurement.lab == comparison.route.pilot)
   claim succeeds
-    == (Line.fit(
-      comparison.results
-        .filter(item => item.measurement.lab == comparison.route.pilot)
-        .map(item => own_point_of(item.measurement, declared, comparison.route.began))
-    ) is not none)
+    == (origin_for(pilots, declared) is some(zero)
+      and Line.fit(pilots.map(item => own_point_of(item.measurement, declared, zero))) is not none)
 
   claim if succeeds {
-    result.began == comparison.route.began and result.pilots_part == declared
+    result.began == comparison.route.began
+      and result.pilots_part == declared
+      and origin_for(pilots, declared) == result.origin
   }
 
   // The line comes from the pilot's results, with their own parts, and from no others.
@@ -50,7 +52,7 @@ pub fn Evaluation.of(comparison: Comparison) -> Evaluation {
         == comparison.results.filter(item => item.measurement.lab == comparison.route.pilot)
       and identical(
         Line.fit(
-          result.repeats.map(item => own_point_of(item.measurement, declared, result.began))
+          result.repeats.map(item => own_point_of(item.measurement, declared, result.origin))
         ),
         some(result.line),
       )
@@ -65,7 +67,7 @@ pub fn Evaluation.of(comparison: Comparison) -> Evaluation {
   claim if succeeds {
     every item in result.scored {
       part = comparison.shared_part(item.reported.measurement.lab)
-      point = own_point_of(item.reported.measurement, part, result.began)
+      point = own_point_of(item.reported.measurement, part, result.origin)
       item.shared_part == part
         and identical(item.day, point.day)
         and identical(item.score, Score.of(point, result.line, standard_for(declared, part)))
@@ -75,13 +77,13 @@ pub fn Evaluation.of(comparison: Comparison) -> Evaluation {
   // With no shared parts, the line and the scores come from the whole uncertainties alone.
   claim if succeeds and comparison.shares.is_empty() {
     identical(
-      Line.fit(result.repeats.map(item => point_of(item.measurement, result.began))),
+      Line.fit(result.repeats.map(item => point_of(item.measurement, result.origin))),
       some(result.line),
     )
       and every item in result.scored {
         identical(
           item.score,
-          Score.of(point_of(item.reported.measurement, result.began), result.line),
+          Score.of(point_of(item.reported.measurement, result.origin), result.line),
         )
       }
   }
@@ -94,20 +96,20 @@ pub fn Evaluation.of(comparison: Comparison) -> Evaluation {
     }
   }
 
-  // Only a close call is left to the exact arithmetic.
-  claim if succeeds {
+  // The figures bear the verdicts out.
+  tested claim if succeeds {
     every item in result.scored {
       (if -0.9 <= item.score.en() <= 0.9 { item.passes })
         and (if item.passes { -1.1 <= item.score.en() <= 1.1 })
     }
   }
 
-  began = comparison.route.began
   pilot = comparison.route.pilot
   repeats = comparison.results.filter(reported => reported.measurement.lab == pilot)
   others = comparison.results.filter(reported => reported.measurement.lab != pilot)
   pilots_part = comparison.shared_part(pilot)
-  line = Line.fit(repeats.map(repeat => own_point_of(repeat.measurement, pilots_part, began)))
+  origin = origin_for(repeats, pilots_part) else fail TooFewRepeats {}
+  line = Line.fit(repeats.map(repeat => own_point_of(repeat.measurement, pilots_part, origin)))
     else fail TooFewRepeats {}
   exact_line = ExactLine.fit(repeats.map(repeat => repeat.measurement), pilots_part)
   widening = if exact_line.is_widened() { line.birge_ratio } else { none }
@@ -116,13 +118,22 @@ pub fn Evaluation.of(comparison: Comparison) -> Evaluation {
   shares = comparison.shares
   scored = others.map(reported => {
     shared_part = shares.get(reported.measurement.lab)?.part
-    point = own_point_of(reported.measurement, shared_part, began)
+    point = own_point_of(reported.measurement, shared_part, origin)
     score = Score.of(point, line, standard_for(pilots_part, shared_part))
-    passes = score.clearly_passes() else exact_line.passes(reported.measurement, shared_part)
+    passes = exact_line.passes(reported.measurement, shared_part)
     Scored { reported, shared_part, day: point.day, score, passes }
   })
 
-  Evaluation { began, pilots_part, line, widening, repeats, scored }
+  Evaluation { began: comparison.route.began, origin, pilots_part, line, widening, repeats, scored }
+}
+
+// The slope magnifies a day's rounding. Counted from the weightiest repeat, that comes to no more
+// than the rounding of the values themselves, which the limits keep far below their uncertainties.
+fn origin_for(repeats: [Reported], pilots_part: Number?) -> MeanDate? {
+  claim (result is none) == repeats.is_empty()
+
+  weightiest = try repeats.min_by(repeat => parts.own_uncertainty(repeat.measurement, pilots_part))
+  MeanDate.of(weightiest.measurement.dates)
 }
 
 fn standard_for(pilots_part: Number?, part: Number?) -> Standard {
@@ -137,49 +148,54 @@ fn standard_for(pilots_part: Number?, part: Number?) -> Standard {
 }
 
 // The result, with its own part in place of its whole uncertainty.
-fn own_point_of(measurement: Measurement, part: Number?, began: Date) -> Point {
-  spec whole = point_of(measurement, began)
+fn own_point_of(measurement: Measurement, part: Number?, origin: MeanDate) -> Point {
+  spec whole = point_of(measurement, origin)
   claim identical(result.day, whole.day) and identical(result.value, whole.value)
   claim identical(result.uncertainty, parts.own_uncertainty(measurement, part))
 
-  Point { ..point_of(measurement, began), uncertainty: parts.own_uncertainty(measurement, part) }
+  Point { ..point_of(measurement, origin), uncertainty: parts.own_uncertainty(measurement, part) }
 }
 
 // A result is a mean over its dates, and a line's mean over some days is its value on their mean.
-pub fn point_of(measurement: Measurement, began: Date) -> Point {
-  spec count = measurement.dates.size
-  spec day_numbers = measurement.dates.sum(date => date.day_number())
-  claim identical(result.day, F64(day_numbers - count * began.day_number()) / F64(count))
+pub fn point_of(measurement: Measurement, origin: MeanDate) -> Point {
+  claim identical(result.day, MeanDate.of(measurement.dates).days_since(origin))
   claim identical(result.value, measurement.value.float())
   claim identical(result.uncertainty, measurement.uncertainty.float())
 
-  total = measurement.dates.sum(date => time.days_between(began, date))
-  prove total == measurement.dates.sum(date => date.day_number() - began.day_number())
   Point {
-    day: F64(total) / F64(measurement.dates.size),
+    day: MeanDate.of(measurement.dates).days_since(origin),
     value: measurement.value.float(),
     uncertainty: measurement.uncertainty.float(),
   }
 }
 
+// Views count their days from the start.
+pub fn Evaluation.shown_day(self, measurement: Measurement) -> F64 {
+  MeanDate.of(measurement.dates).days_since(MeanDate.of([@began]))
+}
+
+pub fn Evaluation.shown_center(self) -> F64 {
+  @origin.days_since(MeanDate.of([@began])) + @line.center
+}
+
 // Whether the pilot's repeats are all on one side of the day.
 pub fn Evaluation.is_extrapolated(self, day: F64) -> Bool {
-  claim if every repeat in @repeats { point_of(repeat.measurement, @began).day < day } { result }
-  claim if every repeat in @repeats { day < point_of(repeat.measurement, @began).day } { result }
+  claim if every repeat in @repeats { point_of(repeat.measurement, @origin).day < day } { result }
+  claim if every repeat in @repeats { day < point_of(repeat.measurement, @origin).day } { result }
 
   // A day that's between two of the repeats, or is the day of one, is never marked.
   claim every before in @repeats {
     every after in @repeats {
-      if point_of(before.measurement, @began).day
+      if point_of(before.measurement, @origin).day
           <= day
-          <= point_of(after.measurement, @began).day {
+          <= point_of(after.measurement, @origin).day {
         not result
       }
     }
   }
 
-  @repeats.all(repeat => point_of(repeat.measurement, @began).day < day)
-    or @repeats.all(repeat => point_of(repeat.measurement, @began).day > day)
+  @repeats.all(repeat => point_of(repeat.measurement, @origin).day < day)
+    or @repeats.all(repeat => point_of(repeat.measurement, @origin).day > day)
 }
 
 // Whenever the comparison started, the same results get the same scores, to the last bit.
@@ -199,7 +215,7 @@ fn scores_in(comparison: Comparison) -> List<Scored>? {
 // The line is never read outside the span of the laboratory's own dates, but for rounding.
 pub proof fn day_is_within_own_dates(
   measurement: Measurement,
-  began: Date,
+  origin: MeanDate,
   first: Date,
   last: Date,
 ) {
@@ -207,25 +223,9 @@ pub proof fn day_is_within_own_dates(
     first.day_number() <= date.day_number() <= last.day_number()
   }
 
-  require point_of(measurement, began) returns _
+  require point_of(measurement, origin) returns _
 
-  spec low = time.days_between(began, first)
-  spec high = time.days_between(began, last)
-  claim F64(low) - 1e-6 <= point_of(measurement, began).day <= F64(high) + 1e-6
-
-  spec count = measurement.dates.size
-  spec day_numbers = measurement.dates.sum(date => date.day_number())
-  prove measurement.dates.sum(date => time.days_between(began, date))
-    == day_numbers - count * began.day_number()
-  prove count * first.day_number() <= day_numbers <= count * last.day_number()
-  quotient_is_between(day_numbers - count * began.day_number(), count, low, high)
-}
-
-proof fn quotient_is_between(total: Int, count: Int, low: Int, high: Int) {
-  require 1 <= count <= 1 << 48, -7_000_000 <= low <= 7_000_000, -7_000_000 <= high <= 7_000_000
-  require count * low <= total <= count * high, total.abs() <= 1 << 63
-
-  claim F64(low) - 1e-6 <= F64(total) / F64(count) <= F64(high) + 1e-6
-
-  prove -7_000_000 * count <= total <= 7_000_000 * count
+  spec low = F64(first.day_number()) - F64(origin.total) / F64(origin.count)
+  spec high = F64(last.day_number()) - F64(origin.total) / F64(origin.count)
+  claim low - 1e-6 <= point_of(measurement, origin).day <= high + 1e-6
 }

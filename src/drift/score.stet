@@ -117,12 +117,6 @@ pub fn Score.en(self) -> F64 {
   @deviation.value / @expanded_uncertainty()
 }
 
-// Returns none if En is near 1 or -1. The margin is far more than rounding moves it.
-pub fn Score.clearly_passes(self) -> Bool? {
-  size = @en().abs()
-  if size <= 0.9 { true } else if size <= 1.1 { none } else { false }
-}
-
 // No laboratory is held to a smaller uncertainty than its own part, the fit's on its day, or the
 // error of the pilot's standard that it doesn't share.
 pub proof fn uncertainty_is_never_understated(point: Point, line: Line, standard: Standard) {

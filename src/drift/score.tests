@@ -19,12 +19,6 @@ test "a score combines the laboratory's uncertainty with the line's" {
     == [1.0, -1.0, -5.0]
 }
 
-test "an En that's near 1 or -1 is left undecided" {
-  (value, verdict) = each((8.99, some(true)), (9.01, none), (10.99, none), (11.01, some(false)))
-  point = Point { day: 0.0, value: each(-1.0, 1.0) * value, uncertainty: 3.0 }
-  expect Score.of(point, rising()).clearly_passes() == verdict
-}
-
 test "a laboratory that's right on its own day isn't blamed for the drift" (day: i16) {
   score = Score.of(Point { day: F64(day), value: F64(day), uncertainty: 0.001 }, rising())
   expect is_close(score.en(), 0.0)

@@ -1,6 +1,6 @@
-// Settles the verdict on a result whose En is near 1 or -1. Floats can't: they'd fail about half of
-// the results that are exactly on the limit, and a laboratory's round numbers can put it there.
-// This solves the normal equations in fractions, from the numbers as they were written.
+// Gives the verdicts. Floats can't: they'd fail about half of the results that are exactly on the
+// limit, and a laboratory's round numbers can put it there. This solves the normal equations in
+// fractions, from the numbers as they were written.
 import ledger/facts { Measurement, Number }
 import ledger/fraction { Fraction }
 import ledger/parts
