@@ -14,12 +14,13 @@ pub const full_size = 3000  // round trips
 
 fn date(day: Int) -> Date { Date.from_day_number(day - 30_000) }
 
+// Each uncertainty has 16 digits, as from a spreadsheet, which makes the exact fractions very long.
 fn measured(lab: Lab, day: Int, value: Int) -> Fact {
   :result(Measurement {
     lab,
     dates: [date(day)],
     value: Number("{value}"),
-    uncertainty: Number("1"),
+    uncertainty: Number("1.{123_456_789_012_345 + 7919 * day}"),
   })
 }
 

@@ -112,7 +112,7 @@ pub fn Evaluation.of(comparison: Comparison) -> Evaluation {
   line = Line.fit(repeats.map(repeat => own_point_of(repeat.measurement, pilots_part, origin)))
     else fail TooFewRepeats {}
   exact_line = ExactLine.fit(repeats.map(repeat => repeat.measurement), pilots_part)
-  widening = if exact_line.is_widened() { line.birge_ratio } else { none }
+  widening = if exact_line.is_widened { line.birge_ratio } else { none }
 
   // The closure is kept from the route, so that a report can be proved not to depend on it.
   shares = comparison.shares

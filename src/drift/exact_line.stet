@@ -1,21 +1,16 @@
 // Gives the verdicts. Floats can't: they'd fail about half of the results that are exactly on the
 // limit, and a laboratory's round numbers can put it there. This solves the normal equations in
 // fractions, from the numbers as they were written.
+import big { Integer }
 import ledger/facts { Measurement, Number }
 import ledger/fraction { Fraction }
 import ledger/parts
 
-// Nothing is divided by the determinant, which would make the denominators grow. So the line is
-// (intercept + slope * day) / determinant.
 internal type ExactLine {
-  weights: Fraction,
-  days: Fraction,
-  days_squared: Fraction,
-  determinant: Fraction,
-  intercept: Fraction,
-  slope: Fraction,
-  // The determinant, times the square of the Birge ratio if that's above 1.
-  widened: Fraction,
+  // A result's squared deviation less its squared U is, up to a positive factor, the sum of these
+  // times the terms in `passes`. They can be very long, so they're only worked out once.
+  coefficients: List<Integer>,
+  pub readonly is_widened: Bool,  // whether the Birge ratio is above 1
   pilots_part: Number?,
 }
 
@@ -46,6 +41,8 @@ internal fn ExactLine.fit(repeats: [Measurement], pilots_part: Number?) -> Exact
   products = weighted_sum(points, point => point.day.times(point.value))
   values_squared = weighted_sum(points, point => point.value.squared())
 
+  // Nothing is divided by the determinant, which would make the denominators grow. So the line is
+  // (intercept + slope * day) / determinant.
   determinant = weights.times(days_squared).minus(days.squared())
   intercept = days_squared.times(values).minus(days.times(products))
   slope = weights.times(products).minus(days.times(values))
@@ -54,21 +51,37 @@ internal fn ExactLine.fit(repeats: [Measurement], pilots_part: Number?) -> Exact
   misfit =
     determinant.times(values_squared).minus(intercept.times(values)).minus(slope.times(products))
   scatter = misfit.times(Fraction.whole(max(1, points.size - 2)).inverse())
-  widened = if scatter.is_at_most(determinant) { determinant } else { scatter }
-  ExactLine { weights, days, days_squared, determinant, intercept, slope, widened, pilots_part }
+  is_widened = not scatter.is_at_most(determinant)
+
+  // Times the determinant squared, the line adds this much to U squared:
+  // widening * (days_squared - 2 * days * day + weights * day²).
+  widening = (if is_widened { scatter } else { determinant }).times(Fraction.whole(4))
+  coefficients = fraction.common_numerators([
+    determinant.squared(),
+    determinant.times(intercept),
+    determinant.times(slope),
+    intercept.squared().minus(widening.times(days_squared)),
+    intercept.times(slope).plus(widening.times(days)),
+    slope.squared().minus(widening.times(weights)),
+  ])
+
+  ExactLine { coefficients, is_widened, pilots_part }
 }
 
-// Whether the Birge ratio is above 1.
-internal fn ExactLine.is_widened(self) -> Bool { not @widened.is_at_most(@determinant) }
-
-// Whether the deviation is at most twice its uncertainty. Both sides are multiplied by the
-// determinant, and squared.
+// Whether the deviation is at most twice its uncertainty.
 internal fn ExactLine.passes(self, measurement: Measurement, part: Number?) -> Bool {
   ExactPoint { day, value, variance } = exact_point(measurement, part)
-  deviation = @determinant.times(value).minus(@intercept).minus(@slope.times(day))
-  spread_about_day = @days_squared.minus(@days.times(day).times(Fraction.whole(2)))
-    .plus(@weights.times(day.squared()))
   beside_fit = variance.plus(parts.unshared(@pilots_part, part).squared())
-  combined = @determinant.squared().times(beside_fit).plus(@widened.times(spread_about_day))
-  deviation.squared().is_at_most(combined.times(Fraction.whole(4)))
+  terms = fraction.common_numerators([
+    value.squared().minus(beside_fit.times(Fraction.whole(4))),
+    value.times(Fraction.whole(-2)),
+    value.times(day).times(Fraction.whole(-2)),
+    Fraction.whole(1),
+    day.times(Fraction.whole(2)),
+    day.squared(),
+  ])
+
+  var excess = Integer.from_int(0)
+  for at, term in terms { excess = excess.add(@coefficients[at].mul(term)) }
+  excess.sign() <= 0
 }

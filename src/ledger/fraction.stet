@@ -28,8 +28,8 @@ pub fn Fraction.of(number: Number) -> Fraction {
 // The result is over the least common denominator, which keeps a long sum's from growing.
 pub fn Fraction.plus(self, other: Fraction) -> Fraction {
   common = @denominator.gcd(other.denominator)
-  mine = @denominator.div_rem(common)?.quotient else panic("a denominator isn't 0")
-  theirs = other.denominator.div_rem(common)?.quotient else panic("a denominator isn't 0")
+  mine = quotient(@denominator, common)
+  theirs = quotient(other.denominator, common)
   Fraction {
     numerator: @numerator.mul(theirs.to_integer()).add(other.numerator.mul(mine.to_integer())),
     denominator: @denominator.mul(theirs),
@@ -63,4 +63,18 @@ pub fn Fraction.is_at_most(self, other: Fraction) -> Bool { @minus(other).numera
 // The nearest float. The fraction has to be within a float's range.
 pub fn Fraction.float(self) -> F64 {
   @numerator.divide_to_float(@denominator.to_integer()) else panic("it's too large for a float")
+}
+
+// The fractions' numerators, once they're over their least common denominator.
+pub fn common_numerators(fractions: [Fraction]) -> List<Integer> {
+  var common = Nat.from_u64(1)
+  for item in fractions {
+    common = common.mul(quotient(item.denominator, common.gcd(item.denominator)))
+  }
+
+  fractions.map(item => item.numerator.mul(quotient(common, item.denominator).to_integer()))
+}
+
+fn quotient(multiple: Nat, divisor: Nat) -> Nat {
+  multiple.div_rem(divisor)?.quotient else panic("a denominator isn't 0")
 }

@@ -33,3 +33,8 @@ test "fractions add, subtract and compare as on paper" (
   expect ratio(a, b).minus(ratio(c, -d)).equals(ratio(ad + cb, b * d))
   expect ratio(a, b).is_at_most(ratio(c, d)) == (ad <= cb)
 }
+
+test "common numerators keep the fractions' signs and proportions" {
+  expect common_numerators([ratio(1, 4), ratio(5, -6), ratio(0, 9), ratio(2, 1)])
+    == [9, -30, 0, 72].map(n => Integer.from_int(n))
+}
