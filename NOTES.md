@@ -86,7 +86,8 @@
   the pilot's is still scored, and is marked as extrapolated.
 - The verdict is exact, for the numbers as they were written. So an En of exactly 1 passes, and one of
   1.001 fails, though both are printed as 1.00.
-- The start's date changes the days that a view shows, and none of a score's other figures.
+- The start's date changes the days that a view shows, and no verdict. It can only change another figure
+  that's all but halfway between two roundings.
 - A report has a line for each stay, earliest first, with the sender of the shipment that began it and the
   destination of the one that ended it. The destination shows once that shipment is recorded, even if it
   hasn't arrived. Until then the line says `still there`.

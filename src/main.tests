@@ -1349,3 +1349,23 @@ test "a steep drift gives the right scores, whenever the comparison started" wit
     },
   )
 }
+
+test "a figure that's halfway between two roundings is printed as it always was" with scenarios {
+  after(
+    [
+      "start --artefact M-9 --unit g --pilot NPL --on 2018-11-27",
+      "result NPL --on 2020-01-01 --value -0.001 --uncertainty 0.001",
+      "ship PTB --on 2020-01-20",
+      "receive PTB --on 2020-01-21",
+      "result PTB --on 2020-01-21 --on 2020-01-26 --value -0.003 --uncertainty 0.004",
+      "ship NPL --on 2020-02-09",
+      "receive NPL --on 2020-02-10",
+      "result NPL --on 2020-02-20 --value 0.000 --uncertainty 0.005",
+    ],
+    () => {
+      // The deviation is exactly -0.00245.
+      expect output_of("scores")
+        .ends_with("5  PTB  422.50  -0.003  -0.0005    -0.0025  0.0092  -0.27  pass\n")
+    },
+  )
+}

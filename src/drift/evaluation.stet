@@ -14,7 +14,7 @@ pub data Scored { reported: Reported, shared_part: Number?, day: F64, score: Sco
 
 pub type Evaluation {
   pub readonly began: Date,
-  // The line's days and the scored ones are counted from here, and not from `began`.
+  // The line's days and the scored ones are counted from here, which needn't be `began`.
   pub readonly origin: MeanDate,
   pub readonly pilots_part: Number?,
   pub readonly line: Line,
@@ -36,14 +36,14 @@ pub TooFewRepeats is Shown {
 pub fn Evaluation.of(comparison: Comparison) -> Evaluation {
   spec declared = comparison.shared_part(comparison.route.pilot)
   spec pilots = comparison.results.filter(item => item.measurement.lab == comparison.route.pilot)
+  spec zero = origin_for(pilots, declared, comparison.route.began)
   claim succeeds
-    == (origin_for(pilots, declared) is some(zero)
-      and Line.fit(pilots.map(item => own_point_of(item.measurement, declared, zero))) is not none)
+    == (Line.fit(pilots.map(item => own_point_of(item.measurement, declared, zero))) is not none)
 
   claim if succeeds {
     result.began == comparison.route.began
       and result.pilots_part == declared
-      and origin_for(pilots, declared) == result.origin
+      and result.origin == zero
   }
 
   // The line comes from the pilot's results, with their own parts, and from no others.
@@ -104,11 +104,12 @@ pub fn Evaluation.of(comparison: Comparison) -> Evaluation {
     }
   }
 
+  began = comparison.route.began
   pilot = comparison.route.pilot
   repeats = comparison.results.filter(reported => reported.measurement.lab == pilot)
   others = comparison.results.filter(reported => reported.measurement.lab != pilot)
   pilots_part = comparison.shared_part(pilot)
-  origin = origin_for(repeats, pilots_part) else fail TooFewRepeats {}
+  origin = origin_for(repeats, pilots_part, began)
   line = Line.fit(repeats.map(repeat => own_point_of(repeat.measurement, pilots_part, origin)))
     else fail TooFewRepeats {}
   exact_line = ExactLine.fit(repeats.map(repeat => repeat.measurement), pilots_part)
@@ -124,16 +125,24 @@ pub fn Evaluation.of(comparison: Comparison) -> Evaluation {
     Scored { reported, shared_part, day: point.day, score, passes }
   })
 
-  Evaluation { began: comparison.route.began, origin, pilots_part, line, widening, repeats, scored }
+  Evaluation { began, origin, pilots_part, line, widening, repeats, scored }
 }
 
 // The slope magnifies a day's rounding. Counted from the weightiest repeat, that comes to no more
 // than the rounding of the values themselves, which the limits keep far below their uncertainties.
-fn origin_for(repeats: [Reported], pilots_part: Number?) -> MeanDate? {
-  claim (result is none) == repeats.is_empty()
+// But any other origin than the start could tip the last digit of a figure that has been sent out,
+// so the start is kept wherever it does no harm.
+fn origin_for(repeats: [Reported], pilots_part: Number?, began: Date) -> MeanDate {
+  start = MeanDate.of([began])
+  weightiest = repeats.min_by(repeat => parts.own_uncertainty(repeat.measurement, pilots_part))
+    else return start
+  nearest = MeanDate.of(weightiest.measurement.dates)
+  line = Line.fit(repeats.map(repeat => own_point_of(repeat.measurement, pilots_part, nearest)))
+    else return nearest
 
-  weightiest = try repeats.min_by(repeat => parts.own_uncertainty(repeat.measurement, pilots_part))
-  MeanDate.of(weightiest.measurement.dates)
+  day_error = F64.epsilon() * (nearest.days_since(start) + line.center)
+  value_error = day_error * (line.slope.value.abs() + line.slope.uncertainty)
+  if value_error <= 1e-9 * line.level.uncertainty { start } else { nearest }
 }
 
 fn standard_for(pilots_part: Number?, part: Number?) -> Standard {
@@ -198,18 +207,15 @@ pub fn Evaluation.is_extrapolated(self, day: F64) -> Bool {
     or @repeats.all(repeat => point_of(repeat.measurement, @origin).day > day)
 }
 
-// Whenever the comparison started, the same results get the same scores, to the last bit.
-pub proof fn start_changes_no_score(one: Comparison, other: Comparison) {
+// Whenever the comparison started, the same results get the same verdicts.
+pub proof fn start_changes_no_verdict(one: Comparison, other: Comparison) {
   require one.route.pilot == other.route.pilot
   require one.results == other.results, identical(one.shares, other.shares)
 
-  claim if scores_in(one) returns first and scores_in(other) returns second {
-    identical(first, second)
+  claim if Evaluation.of(one) returns first and Evaluation.of(other) returns second {
+    first.scored.size == second.scored.size
+      and every at, item in first.scored { item.passes == second.scored[at].passes }
   }
-}
-
-fn scores_in(comparison: Comparison) -> List<Scored>? {
-  Evaluation.of(comparison).scored catch _ { none }
 }
 
 // The line is never read outside the span of the laboratory's own dates, but for rounding.

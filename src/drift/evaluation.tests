@@ -219,7 +219,25 @@ test "so it does however steep the drift, and however early the start" (
   scored = tie.scored(scale, steepness, days_early)
   expect scored.map(item => item.passes) == [true, true, false, true, true, false]
   expect scored.all(item => (item.score.en().abs() - 1.0).abs() < 0.005)
-  expect scored.map(item => item.score) == tie.scored(scale, steepness).map(item => item.score)
+}
+
+type Decades = Int where 0 <= it <= 11
+
+test "an early start moves no figure by more than the values' own rounding does" (
+  scale: Scale,
+  decades: Decades,
+  days_early: DaysEarly,
+) {
+  steepness = 10.pow(decades) * scale.step / max(1, Int(scale.third_of_slope).abs())
+  tie = each(ties)
+  early = tie.scored(scale, steepness, days_early)[1].score
+  late = tie.scored(scale, steepness)[1].score
+  largest = tie.repeats.map(plan => scale.measurement("NPL", plan, steepness).value.float().abs())
+  allowed = 1e-8 * late.deviation.uncertainty + 2.0 * F64.epsilon() * largest.sum()
+  for (one, other) in [(early.reference, late.reference), (early.deviation, late.deviation)] {
+    expect (one.value - other.value).abs() <= allowed
+    expect (one.uncertainty - other.uncertainty).abs() <= allowed
+  }
 }
 
 type Small = Int where 1 <= it <= 9
