@@ -611,6 +611,8 @@ test "a ledger that has a result twice gives the scores that it gave, and goes o
       entry  lab    day    value     drift  deviation  U(k=2)    En  verdict
           5  PTB  50.00  100.056  100.0500     0.0060  0.0053  1.13  FAIL
 
+      Entry 9 is the same result as entry 8, and both count.
+
       """
     expect output_of("scores") == scores
     for command in [
@@ -628,13 +630,29 @@ test "a ledger that has a result twice gives the scores that it gave, and goes o
   })
 }
 
+test "the scores name such a pair after the scatter, and only while both stand" with scenarios {
+  with_retyped_pair(() => {
+    expect output_of("scores --as-of 8").ends_with("1.00  pass\n")
+    _ = output_of(last_repeat("100.120"))
+    expect output_of("scores").lines()[4..] == [
+      "",
+      "The pilot's results scatter with a Birge ratio of 2.89, which has widened every U.",
+      "Entry 9 is the same result as entry 8, and both count.",
+    ]
+
+    expect not output_of("report PTB").contains("same result")
+    _ = output_of("withdraw 5 --reason noisy")
+    expect output_of("scores").lines()[1..] == ["No participant has a result yet."]
+  })
+}
+
 test "either of such a pair can be withdrawn, or corrected to something different" with scenarios {
   entry = each(8, 9)
   is_withdrawn = each(false, true)
   with_retyped_pair(() => {
     if is_withdrawn {
       _ = output_of("withdraw {entry} --reason twice")
-      expect output_of("scores").contains("1.00  pass")
+      expect output_of("scores").ends_with("1.00  pass\n")
     } else {
       _ = output_of("correct {entry} --reason typo {last_repeat("100.102")}")
       expect output_of("status").contains("{entry}  NPL  100.102")
