@@ -21,7 +21,8 @@
     corrected or withdrawn later.
 14. A ledger with no standing `shared` entry gives the same scores and budgets as before there were any.
 15. What my report says about a stay is never at odds with the shipments and receipts that stand.
-16. `scores` never shows a verdict that rests on widened uncertainties without saying so.
+16. `scores` never shows a verdict that rests on widened uncertainties, or on a result counted twice,
+    without saying so.
 17. My verdict is the exact one, however steep the drift, and whenever the comparison started.
 
 ## Other rules that a user would notice
@@ -49,6 +50,9 @@
 - An older ledger may have the same result twice, in two spellings. Both count until one is withdrawn, or
   corrected to something different. Until then neither can just be spelled another way, since the
   corrected result would count twice.
+- The lines below the table of `scores` come after one blank line: the Birge ratio's, and then one for each
+  standing result that's the same as an earlier one, of any laboratory, in entry order. Each names the lowest
+  such entry. They follow `--as-of`. There are none if there's no table, and none in a report.
 - If the disk didn't confirm an entry, run the same command again. It either records the entry or is
   refused because the entry is there, and in both cases the entry is then safe.
 - A date that's given twice in one result counts twice toward its mean date.

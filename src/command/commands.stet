@@ -29,8 +29,9 @@ pub fn run(folder: Path, command: Command) -> Text {
     :status(viewing) => view(folder, viewing, comparison => status_text.status(comparison))
     :drift(viewing) =>
       view(folder, viewing, comparison => score_text.drift(Evaluation.of(comparison)))
-    :scores(viewing) =>
-      view(folder, viewing, comparison => score_text.scores(Evaluation.of(comparison)))
+    :scores(viewing) => view(folder, viewing, comparison => {
+      score_text.scores(Evaluation.of(comparison), comparison.duplicates())
+    })
     :report(lab, viewing) => view(folder, viewing, comparison => {
       report_text.report(known_as(lab_named(lab), comparison.route), comparison)
     })

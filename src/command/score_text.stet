@@ -3,6 +3,7 @@ import unicode
 import drift/evaluation { Evaluation, Scored, point_of }
 import drift/fit { Estimate }
 import drift/score { Score }
+import ledger/comparison { Duplicate }
 import ./figures { fixed, rounded, rounded_uncertainty }
 
 internal fn drift(evaluation: Evaluation) -> Text {
@@ -46,7 +47,7 @@ internal fn describe(estimate: Estimate) -> Text {
   "{rounded(estimate.value, estimate.uncertainty)} (u = {rounded_uncertainty(estimate.uncertainty)})"
 }
 
-internal fn scores(evaluation: Evaluation) -> Text {
+internal fn scores(evaluation: Evaluation, duplicates: [Duplicate]) -> Text {
   if evaluation.scored.is_empty() { return "No participant has a result yet.\n" }
   var rows: List<List<Text>> = [
     ["entry", "lab", "day", "value", "drift", "deviation", "U(k=2)", "En", "verdict"],
@@ -68,14 +69,18 @@ internal fn scores(evaluation: Evaluation) -> Text {
 
   scores_table =
     unicode.format_table(rows, [:right, :left, :right, :right, :right, :right, :right, :right])
-  "\n" + scores_table + cautions(evaluation)
+  "\n" + scores_table + cautions(evaluation, duplicates)
 }
 
 // What the verdicts rest on that their table doesn't show.
-fn cautions(evaluation: Evaluation) -> Text {
+fn cautions(evaluation: Evaluation, duplicates: [Duplicate]) -> Text {
   var text = ""
   if evaluation.widening is some(ratio) {
     text += "The pilot's results scatter with a Birge ratio of {fixed(ratio, 2)}, which has widened every U.\n"
+  }
+
+  for Duplicate { entry, first } in duplicates {
+    text += "Entry {entry} is the same result as entry {first}, and both count.\n"
   }
 
   if text.is_empty() { "" } else { "\n" + text }
