@@ -37,8 +37,7 @@ pub fn Evaluation.of(comparison: Comparison) -> Evaluation {
   spec declared = comparison.shared_part(comparison.route.pilot)
   spec pilots = comparison.results.filter(item => item.measurement.lab == comparison.route.pilot)
   spec zero = origin_for(pilots, declared, comparison.route.began)
-  claim succeeds
-    == (Line.fit(pilots.map(item => own_point_of(item.measurement, declared, zero))) is not none)
+  claim succeeds == (line_through(pilots, declared, zero) is not none)
 
   claim if succeeds {
     result.began == comparison.route.began
@@ -48,14 +47,7 @@ pub fn Evaluation.of(comparison: Comparison) -> Evaluation {
 
   // The line comes from the pilot's results, with their own parts, and from no others.
   claim if succeeds {
-    result.repeats
-        == comparison.results.filter(item => item.measurement.lab == comparison.route.pilot)
-      and identical(
-        Line.fit(
-          result.repeats.map(item => own_point_of(item.measurement, declared, result.origin))
-        ),
-        some(result.line),
-      )
+    result.repeats == pilots and identical(line_through(pilots, declared, zero), some(result.line))
   }
 
   // Every other result is scored, once, on its own day, and with its own laboratory's shared part.
@@ -76,21 +68,17 @@ pub fn Evaluation.of(comparison: Comparison) -> Evaluation {
 
   // With no shared parts, the line and the scores come from the whole uncertainties alone.
   claim if succeeds and comparison.shares.is_empty() {
-    identical(
-      Line.fit(result.repeats.map(item => point_of(item.measurement, result.origin))),
-      some(result.line),
-    )
-      and every item in result.scored {
-        identical(
-          item.score,
-          Score.of(point_of(item.reported.measurement, result.origin), result.line),
-        )
-      }
+    identical(line_through(pilots, none, zero), some(result.line)) and every item in result.scored {
+      identical(
+        item.score,
+        Score.of(point_of(item.reported.measurement, result.origin), result.line),
+      )
+    }
   }
 
   // Every verdict is the one in exact fractions, from the numbers as they were written.
   claim if succeeds {
-    exact = ExactLine.fit(result.repeats.map(item => item.measurement), declared)
+    exact = ExactLine.fit(pilots, declared)
     every item in result.scored {
       item.passes == exact.passes(item.reported.measurement, item.shared_part)
     }
@@ -110,9 +98,8 @@ pub fn Evaluation.of(comparison: Comparison) -> Evaluation {
   others = comparison.results.filter(reported => reported.measurement.lab != pilot)
   pilots_part = comparison.shared_part(pilot)
   origin = origin_for(repeats, pilots_part, began)
-  line = Line.fit(repeats.map(repeat => own_point_of(repeat.measurement, pilots_part, origin)))
-    else fail TooFewRepeats {}
-  exact_line = ExactLine.fit(repeats.map(repeat => repeat.measurement), pilots_part)
+  line = line_through(repeats, pilots_part, origin) else fail TooFewRepeats {}
+  exact_line = ExactLine.fit(repeats, pilots_part)
   widening = if exact_line.is_widened { line.birge_ratio } else { none }
 
   // The closure is kept from the route, so that a report can be proved not to depend on it.
@@ -128,6 +115,18 @@ pub fn Evaluation.of(comparison: Comparison) -> Evaluation {
   Evaluation { began, origin, pilots_part, line, widening, repeats, scored }
 }
 
+fn line_through(repeats: [Reported], pilots_part: Number?, origin: MeanDate) -> Line? {
+  claim identical(
+    result,
+    Line.fit(repeats.map(item => own_point_of(item.measurement, pilots_part, origin))),
+  )
+  claim if pilots_part is none {
+    identical(result, Line.fit(repeats.map(item => point_of(item.measurement, origin))))
+  }
+
+  Line.fit(repeats.map(repeat => own_point_of(repeat.measurement, pilots_part, origin)))
+}
+
 // The slope magnifies a day's rounding. Counted from the weightiest repeat, that comes to no more
 // than the rounding of the values themselves, which the limits keep far below their uncertainties.
 // But any other origin than the start could tip the last digit of a figure that has been sent out,
@@ -137,8 +136,7 @@ fn origin_for(repeats: [Reported], pilots_part: Number?, began: Date) -> MeanDat
   weightiest = repeats.min_by(repeat => parts.own_uncertainty(repeat.measurement, pilots_part))
     else return start
   nearest = MeanDate.of(weightiest.measurement.dates)
-  line = Line.fit(repeats.map(repeat => own_point_of(repeat.measurement, pilots_part, nearest)))
-    else return nearest
+  line = line_through(repeats, pilots_part, nearest) else return nearest
 
   day_error = F64.epsilon() * (nearest.days_since(start) + line.center)
   value_error = day_error * (line.slope.value.abs() + line.slope.uncertainty)
@@ -218,20 +216,36 @@ pub proof fn start_changes_no_verdict(one: Comparison, other: Comparison) {
   }
 }
 
-// The line is never read outside the span of the laboratory's own dates, but for rounding.
+// The line is never read outside the span of the laboratory's own dates, but for rounding. They're
+// all from `low` to `high` days after the origin.
 pub proof fn day_is_within_own_dates(
   measurement: Measurement,
   origin: MeanDate,
-  first: Date,
-  last: Date,
+  low: Int,
+  high: Int,
 ) {
+  require -7_000_000 <= low <= 7_000_000, -7_000_000 <= high <= 7_000_000
   require every date in measurement.dates {
-    first.day_number() <= date.day_number() <= last.day_number()
+    low * origin.count <= date.day_number() * origin.count - origin.total <= high * origin.count
   }
 
-  require point_of(measurement, origin) returns _
+  require point_of(measurement, origin) returns _, measurement.dates.size * origin.count <= 1 << 40
 
-  spec low = F64(first.day_number()) - F64(origin.total) / F64(origin.count)
-  spec high = F64(last.day_number()) - F64(origin.total) / F64(origin.count)
-  claim low - 1e-6 <= point_of(measurement, origin).day <= high + 1e-6
+  claim F64(low) - 1e-6 <= point_of(measurement, origin).day <= F64(high) + 1e-6
+
+  spec mean = MeanDate.of(measurement.dates)
+  spec total = mean.total * origin.count - origin.total * mean.count
+  spec count = mean.count * origin.count
+  prove measurement.dates.sum(date => date.day_number() * origin.count - origin.total) == total
+  prove count * low <= total <= count * high
+  quotient_is_between(total, count, low, high)
+}
+
+proof fn quotient_is_between(total: Int, count: Int, low: Int, high: Int) {
+  require 1 <= count <= 1 << 63, -7_000_000 <= low <= 7_000_000, -7_000_000 <= high <= 7_000_000
+  require count * low <= total <= count * high, total.abs() <= 1 << 63
+
+  claim F64(low) - 1e-6 <= F64(total) / F64(count) <= F64(high) + 1e-6
+
+  prove -7_000_000 * count <= total <= 7_000_000 * count
 }

@@ -259,8 +259,7 @@ test "the exact line and the one in floats agree, away from the limit" (repeats:
   }
 
   evaluation = Evaluation.of(comparison)
-  exact_line =
-    ExactLine.fit(evaluation.repeats.map(repeat => repeat.measurement), evaluation.pilots_part)
+  exact_line = ExactLine.fit(evaluation.repeats, evaluation.pilots_part)
   for Scored { reported, shared_part, score, .. } in evaluation.scored {
     if (score.en().abs() - 1.0).abs() < 1e-9 { continue }
     expect exact_line.passes(reported.measurement, shared_part) == (score.en().abs() < 1.0)

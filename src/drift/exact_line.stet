@@ -2,6 +2,7 @@
 // limit, and a laboratory's round numbers can put it there. This solves the normal equations in
 // fractions, from the numbers as they were written.
 import big { Integer }
+import ledger/comparison { Reported }
 import ledger/facts { Measurement, Number }
 import ledger/fraction { Fraction }
 import ledger/parts
@@ -32,8 +33,8 @@ fn weighted_sum(points: [ExactPoint], term: fn(ExactPoint) -> Fraction) -> Fract
 }
 
 // The repeats have to be on at least two different days.
-internal fn ExactLine.fit(repeats: [Measurement], pilots_part: Number?) -> ExactLine {
-  points = repeats.map(repeat => exact_point(repeat, pilots_part))
+internal fn ExactLine.fit(repeats: [Reported], pilots_part: Number?) -> ExactLine {
+  points = repeats.map(repeat => exact_point(repeat.measurement, pilots_part))
   weights = weighted_sum(points, _ => Fraction.whole(1))
   days = weighted_sum(points, point => point.day)
   values = weighted_sum(points, point => point.value)

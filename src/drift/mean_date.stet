@@ -8,6 +8,7 @@ pub type MeanDate {
   pub readonly total: Int,  // of the day numbers
   pub readonly count: Int where it >= 1,
 }
+  claim -7_000_000 * @count <= @total <= 7_000_000 * @count
 
 pub fn MeanDate.of(dates: Dates) -> MeanDate {
   claim result.total == dates.sum(date => date.day_number()) and result.count == dates.size
@@ -16,5 +17,14 @@ pub fn MeanDate.of(dates: Dates) -> MeanDate {
 }
 
 pub fn MeanDate.days_since(self, origin: MeanDate) -> F64 {
+  // The difference is exact until it's turned into a float.
+  claim identical(
+    result,
+    F64(@total * origin.count - origin.total * @count) / F64(@count * origin.count),
+  )
+
+  tested claim (result - F64(@total) / F64(@count) + F64(origin.total) / F64(origin.count)).abs()
+    <= 1e-6
+
   F64(@total * origin.count - origin.total * @count) / F64(@count * origin.count)
 }
