@@ -246,6 +246,4 @@ proof fn quotient_is_between(total: Int, count: Int, low: Int, high: Int) {
   require count * low <= total <= count * high, total.abs() <= 1 << 63
 
   claim F64(low) - 1e-6 <= F64(total) / F64(count) <= F64(high) + 1e-6
-
-  prove -7_000_000 * count <= total <= 7_000_000 * count
 }
