@@ -1,9 +1,5 @@
 # Notes
 
-## Open question
-- Should `audit` warn of an `entries.end` that's damaged, but not empty? The log ignores such a file just as
-  it does an empty one. The owner only asked for the warning when it's missing or empty, so there's none.
-
 ## Rules that must always hold
 1. The artefact is never in two places at once, and its trips never overlap.
 2. A result is only accepted for dates when that laboratory held the artefact, and no later entry
