@@ -1,5 +1,6 @@
 // Rounds computed numbers for printing. A value is shown to the decimal place of the second
 // significant digit of its uncertainty.
+import drift/evaluation { ShownDay }
 
 internal fn rounded(value: F64, uncertainty: F64) -> Text {
   magnitude =
@@ -8,6 +9,8 @@ internal fn rounded(value: F64, uncertainty: F64) -> Text {
 }
 
 internal fn rounded_uncertainty(uncertainty: F64) -> Text { rounded(uncertainty, uncertainty) }
+
+internal fn rounded_day(day: ShownDay) -> Text { fixed(F64(day), 2) }
 
 // Leaves the sign off a number that rounds to zero.
 internal fn fixed(value: F64, places: Int) -> Text {

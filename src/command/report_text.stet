@@ -9,7 +9,7 @@ import ledger/comparison { Comparison }
 import ledger/facts { Lab, Measurement }
 import ledger/route { Party, Stay }
 import ./entry_text { list_dates }
-import ./figures { fixed, rounded, rounded_uncertainty }
+import ./figures { fixed, rounded, rounded_day, rounded_uncertainty }
 import ./score_text
 
 pub type NoReport = is_pilot(Lab) | no_result(Lab)
@@ -58,7 +58,7 @@ fn describe_result(evaluation: Evaluation, scored: Scored) -> Text {
   expanded = rounded(score.expanded_uncertainty(), score.deviation.uncertainty)
   of_which = if scored.shared_part is some(part) { ", of which {part} is shared" } else { "" }
   summary = """
-    Entry {scored.reported.entry}, measured on {list_dates(dates)} (day {fixed(day, 2)})
+    Entry {scored.reported.entry}, measured on {list_dates(dates)} (day {rounded_day(day)})
       result     {value} (u = {uncertainty}{of_which})
       drift      {score_text.describe(score.reference)}
       deviation  {score_text.describe(score.deviation)}, U(k=2) = {expanded}

@@ -1,22 +1,19 @@
 // Shows the drift line and the scores.
 import unicode
-import drift/evaluation { Evaluation, Scored, point_of }
+import drift/evaluation { Evaluation, Scored }
 import drift/fit { Estimate }
-import drift/score { Score }
 import ledger/comparison { Duplicate }
-import ./figures { fixed, rounded, rounded_uncertainty }
+import ./figures { fixed, rounded, rounded_day, rounded_uncertainty }
 
 internal fn drift(evaluation: Evaluation) -> Text {
   var rows: List<List<Text>> = [["entry", "day", "value", "u", "residual"]]
   for repeat in evaluation.repeats {
-    point = point_of(repeat.measurement, evaluation.origin)
-    residual = Score.of(point, evaluation.line).deviation.value
     rows.push([
       "{repeat.entry}",
-      fixed(evaluation.shown_day(repeat.measurement), 2),
+      rounded_day(evaluation.shown_day(repeat.measurement)),
       "{repeat.measurement.value}",
       "{repeat.measurement.uncertainty}",
-      rounded(residual, point.uncertainty),
+      rounded(evaluation.residual(repeat.measurement), repeat.measurement.uncertainty.float()),
     ])
   }
 
@@ -34,7 +31,7 @@ internal fn describe_line(evaluation: Evaluation) -> Text {
 
   text = """
     The drift is fitted to {evaluation.repeats.size} results from the pilot. Day 0 is {evaluation.began}.
-      level    {describe(line.level)} on day {fixed(evaluation.shown_center(), 2)}
+      level    {describe(line.level)} on day {rounded_day(evaluation.shown_center())}
       slope    {describe(line.slope)} per day
       scatter  {scatter}
 
@@ -57,7 +54,7 @@ internal fn scores(evaluation: Evaluation, duplicates: [Duplicate]) -> Text {
     rows.push([
       "{scored.reported.entry}",
       scored.reported.measurement.lab,
-      fixed(evaluation.shown_day(scored.reported.measurement), 2),
+      rounded_day(evaluation.shown_day(scored.reported.measurement)),
       "{scored.reported.measurement.value}",
       rounded(score.reference.value, score.deviation.uncertainty),
       rounded(score.deviation.value, score.deviation.uncertainty),
@@ -88,5 +85,9 @@ fn cautions(evaluation: Evaluation, duplicates: [Duplicate]) -> Text {
 
 internal fn verdict(evaluation: Evaluation, scored: Scored) -> Text {
   word = if scored.passes { "pass" } else { "FAIL" }
-  if evaluation.is_extrapolated(scored.day) { "{word} (extrapolated)" } else { word }
+  if evaluation.is_extrapolated(scored.reported.measurement) {
+    "{word} (extrapolated)"
+  } else {
+    word
+  }
 }

@@ -1,4 +1,7 @@
 // Fits the drift to the pilot's results, and scores everyone else's against it.
+//
+// The fit counts its days from an origin that suits the arithmetic. Those days are plain floats,
+// and never leave this folder. A view only gets a `ShownDay`, which counts from the start.
 pub module
 
 import time { Date }
@@ -10,12 +13,14 @@ import ./fit { Line, Point }
 import ./mean_date { MeanDate }
 import ./score { Score, Standard }
 
-pub data Scored { reported: Reported, shared_part: Number?, day: F64, score: Score, passes: Bool }
+// A number of days since the comparison's start.
+pub type ShownDay = distinct F64
+
+pub data Scored { reported: Reported, shared_part: Number?, score: Score, passes: Bool }
 
 pub type Evaluation {
   pub readonly began: Date,
-  // The line's days and the scored ones are counted from here, which needn't be `began`.
-  pub readonly origin: MeanDate,
+  origin: MeanDate,  // the fit's day 0, which needn't be `began`
   pub readonly pilots_part: Number?,
   pub readonly line: Line,
   // The Birge ratio, if it has widened the line's uncertainties. That's decided exactly, since a
@@ -36,18 +41,19 @@ pub TooFewRepeats is Shown {
 pub fn Evaluation.of(comparison: Comparison) -> Evaluation {
   spec declared = comparison.shared_part(comparison.route.pilot)
   spec pilots = comparison.results.filter(item => item.measurement.lab == comparison.route.pilot)
-  spec zero = origin_for(pilots, declared, comparison.route.began)
-  claim succeeds == (line_through(pilots, declared, zero) is not none)
+  spec chosen_origin = origin_for(pilots, declared, comparison.route.began)
+  claim succeeds == (line_through(pilots, declared, chosen_origin) is not none)
 
   claim if succeeds {
     result.began == comparison.route.began
       and result.pilots_part == declared
-      and result.origin == zero
+      and result.origin == chosen_origin
   }
 
   // The line comes from the pilot's results, with their own parts, and from no others.
   claim if succeeds {
-    result.repeats == pilots and identical(line_through(pilots, declared, zero), some(result.line))
+    result.repeats == pilots
+      and identical(line_through(pilots, declared, result.origin), some(result.line))
   }
 
   // Every other result is scored, once, on its own day, and with its own laboratory's shared part.
@@ -61,19 +67,19 @@ pub fn Evaluation.of(comparison: Comparison) -> Evaluation {
       part = comparison.shared_part(item.reported.measurement.lab)
       point = own_point_of(item.reported.measurement, part, result.origin)
       item.shared_part == part
-        and identical(item.day, point.day)
         and identical(item.score, Score.of(point, result.line, standard_for(declared, part)))
     }
   }
 
   // With no shared parts, the line and the scores come from the whole uncertainties alone.
   claim if succeeds and comparison.shares.is_empty() {
-    identical(line_through(pilots, none, zero), some(result.line)) and every item in result.scored {
-      identical(
-        item.score,
-        Score.of(point_of(item.reported.measurement, result.origin), result.line),
-      )
-    }
+    identical(line_through(pilots, none, result.origin), some(result.line))
+      and every item in result.scored {
+        identical(
+          item.score,
+          Score.of(point_of(item.reported.measurement, result.origin), result.line),
+        )
+      }
   }
 
   // Every verdict is the one in exact fractions, from the numbers as they were written.
@@ -109,7 +115,7 @@ pub fn Evaluation.of(comparison: Comparison) -> Evaluation {
     point = own_point_of(reported.measurement, shared_part, origin)
     score = Score.of(point, line, standard_for(pilots_part, shared_part))
     passes = exact_line.passes(reported.measurement, shared_part)
-    Scored { reported, shared_part, day: point.day, score, passes }
+    Scored { reported, shared_part, score, passes }
   })
 
   Evaluation { began, origin, pilots_part, line, widening, repeats, scored }
@@ -127,6 +133,13 @@ fn line_through(repeats: [Reported], pilots_part: Number?, origin: MeanDate) -> 
   Line.fit(repeats.map(repeat => own_point_of(repeat.measurement, pilots_part, origin)))
 }
 
+// The share of the level's uncertainty that a day's rounding may add to a figure. No point on the
+// line is more certain than the level, and a figure is printed to a hundredth of its uncertainty or
+// so. An error of a billionth can thus only tip one that's all but halfway between two roundings.
+// Yet a stable artefact stays far below it: ten years after the start, it would have to drift by a
+// thousand times that uncertainty each day. Another limit would move some ledgers' origins.
+const harmless_error = 1e-9
+
 // The slope magnifies a day's rounding. Counted from the weightiest repeat, that comes to no more
 // than the rounding of the values themselves, which the limits keep far below their uncertainties.
 // But any other origin than the start could tip the last digit of a figure that has been sent out,
@@ -140,7 +153,7 @@ fn origin_for(repeats: [Reported], pilots_part: Number?, began: Date) -> MeanDat
 
   day_error = F64.epsilon() * (nearest.days_since(start) + line.center)
   value_error = day_error * (line.slope.value.abs() + line.slope.uncertainty)
-  if value_error <= 1e-9 * line.level.uncertainty { start } else { nearest }
+  if value_error <= harmless_error * line.level.uncertainty { start } else { nearest }
 }
 
 fn standard_for(pilots_part: Number?, part: Number?) -> Standard {
@@ -164,7 +177,7 @@ fn own_point_of(measurement: Measurement, part: Number?, origin: MeanDate) -> Po
 }
 
 // A result is a mean over its dates, and a line's mean over some days is its value on their mean.
-pub fn point_of(measurement: Measurement, origin: MeanDate) -> Point {
+fn point_of(measurement: Measurement, origin: MeanDate) -> Point {
   claim identical(result.day, MeanDate.of(measurement.dates).days_since(origin))
   claim identical(result.value, measurement.value.float())
   claim identical(result.uncertainty, measurement.uncertainty.float())
@@ -176,31 +189,40 @@ pub fn point_of(measurement: Measurement, origin: MeanDate) -> Point {
   }
 }
 
-// Views count their days from the start.
-pub fn Evaluation.shown_day(self, measurement: Measurement) -> F64 {
-  MeanDate.of(measurement.dates).days_since(MeanDate.of([@began]))
+pub fn Evaluation.shown_day(self, measurement: Measurement) -> ShownDay {
+  @shown(MeanDate.of(measurement.dates))
 }
 
-pub fn Evaluation.shown_center(self) -> F64 {
-  @origin.days_since(MeanDate.of([@began])) + @line.center
+// The day on which the line has its `level`.
+pub fn Evaluation.shown_center(self) -> ShownDay { @shown(@origin) + ShownDay(@line.center) }
+
+fn Evaluation.shown(self, date: MeanDate) -> ShownDay {
+  ShownDay(date.days_since(MeanDate.of([@began])))
 }
 
-// Whether the pilot's repeats are all on one side of the day.
-pub fn Evaluation.is_extrapolated(self, day: F64) -> Bool {
-  claim if every repeat in @repeats { point_of(repeat.measurement, @origin).day < day } { result }
-  claim if every repeat in @repeats { day < point_of(repeat.measurement, @origin).day } { result }
+// One of the pilot's results, minus the line on that result's own day.
+pub fn Evaluation.residual(self, repeat: Measurement) -> F64 {
+  Score.of(point_of(repeat, @origin), @line).deviation.value
+}
+
+// Whether the pilot's repeats are all on one side of the result's day.
+pub fn Evaluation.is_extrapolated(self, measurement: Measurement) -> Bool {
+  spec own = point_of(measurement, @origin).day
+  claim if every repeat in @repeats { point_of(repeat.measurement, @origin).day < own } { result }
+  claim if every repeat in @repeats { own < point_of(repeat.measurement, @origin).day } { result }
 
   // A day that's between two of the repeats, or is the day of one, is never marked.
   claim every before in @repeats {
     every after in @repeats {
       if point_of(before.measurement, @origin).day
-          <= day
+          <= own
           <= point_of(after.measurement, @origin).day {
         not result
       }
     }
   }
 
+  day = MeanDate.of(measurement.dates).days_since(@origin)
   @repeats.all(repeat => point_of(repeat.measurement, @origin).day < day)
     or @repeats.all(repeat => point_of(repeat.measurement, @origin).day > day)
 }

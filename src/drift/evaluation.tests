@@ -47,7 +47,8 @@ test "each result meets the drift at the mean of its own dates" {
   expect evaluation.scored.map(item => item.score.reference.value.to_fixed(9))
     == ["5.000000000", "20.000000000", "30.000000000"]
   expect evaluation.scored.map(item => item.passes) == [true, false, true]
-  expect evaluation.scored.map(item => evaluation.is_extrapolated(item.day)) == [false, false, true]
+  expect evaluation.scored.map(item => evaluation.is_extrapolated(item.reported.measurement))
+    == [false, false, true]
 }
 
 test "a result on the mean date of the pilot's first or last one isn't extrapolated" {
@@ -59,7 +60,7 @@ test "a result on the mean date of the pilot's first or last one isn't extrapola
   }
 
   evaluation = Evaluation.of(comparison)
-  expect evaluation.scored.map(item => evaluation.is_extrapolated(item.day))
+  expect evaluation.scored.map(item => evaluation.is_extrapolated(item.reported.measurement))
     == [true, false, false, false, true]
 }
 

@@ -12,7 +12,7 @@ pub data Estimate { value: F64, uncertainty: F64 }
 // The line passes through `level` on the day `center`, which is the weighted mean of the days. On
 // that day alone the level and the slope are uncorrelated, so they need no covariance.
 pub type Line {
-  pub readonly center: F64,
+  internal readonly center: F64,  // counted as the points' days are
   pub readonly level: Estimate,
   pub readonly slope: Estimate,  // per day
   // How much the points scatter about the line, as a multiple of what their uncertainties predict.
