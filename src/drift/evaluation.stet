@@ -238,34 +238,47 @@ pub proof fn start_changes_no_verdict(one: Comparison, other: Comparison) {
   }
 }
 
-// The line is never read outside the span of the laboratory's own dates, but for rounding. They're
-// all from `low` to `high` days after the origin.
+// The line is read between a result's first and last dates.
 pub proof fn day_is_within_own_dates(
   measurement: Measurement,
   origin: MeanDate,
-  low: Int,
-  high: Int,
+  first: Date,
+  last: Date,
 ) {
-  require -7_000_000 <= low <= 7_000_000, -7_000_000 <= high <= 7_000_000
   require every date in measurement.dates {
-    low * origin.count <= date.day_number() * origin.count - origin.total <= high * origin.count
+    first.day_number() <= date.day_number() <= last.day_number()
   }
 
-  require point_of(measurement, origin) returns _, measurement.dates.size * origin.count <= 1 << 40
+  require point_of(measurement, origin) returns _
 
-  claim F64(low) - 1e-6 <= point_of(measurement, origin).day <= F64(high) + 1e-6
+  // That's so of the exact mean, which is days / size.
+  spec size = measurement.dates.size
+  spec days = measurement.dates.sum(date => date.day_number())
+  claim first.day_number() * size <= days <= last.day_number() * size
 
-  spec mean = MeanDate.of(measurement.dates)
-  spec total = mean.total * origin.count - origin.total * mean.count
-  spec count = mean.count * origin.count
-  prove measurement.dates.sum(date => date.day_number() * origin.count - origin.total) == total
-  prove count * low <= total <= count * high
-  quotient_is_between(total, count, low, high)
+  // Exactly, `first` is low / count days after the origin, and `last` is high / count. Rounding
+  // keeps the day between the two. They fit in 64 bits if no result has over half a million dates.
+  spec count = size * origin.count
+  spec low = size * (first.day_number() * origin.count - origin.total)
+  spec high = size * (last.day_number() * origin.count - origin.total)
+  spec is_small = count < 1 << 63 and low.abs() < 1 << 63 and high.abs() < 1 << 63
+  claim if is_small {
+    F64(low) / F64(count) <= point_of(measurement, origin).day <= F64(high) / F64(count)
+  }
+
+  spec total = days * origin.count - origin.total * size
+  prove first.day_number() * size <= days <= last.day_number() * size
+  prove low <= total <= high
+  prove count >= 1
+  if is_small { rounding_keeps_order(low, total, high, count) }
 }
 
-proof fn quotient_is_between(total: Int, count: Int, low: Int, high: Int) {
-  require 1 <= count <= 1 << 63, -7_000_000 <= low <= 7_000_000, -7_000_000 <= high <= 7_000_000
-  require count * low <= total <= count * high, total.abs() <= 1 << 63
+proof fn rounding_keeps_order(low: Int, total: Int, high: Int, count: Int) {
+  require low <= total <= high, 1 <= count < 1 << 63
+  require low.abs() < 1 << 63, total.abs() < 1 << 63, high.abs() < 1 << 63
 
-  claim F64(low) - 1e-6 <= F64(total) / F64(count) <= F64(high) + 1e-6
+  claim F64(low) / F64(count) <= F64(total) / F64(count) <= F64(high) / F64(count)
+
+  prove F64(low) <= F64(total) <= F64(high)
+  prove F64(count) >= 1.0
 }
