@@ -1,31 +1,73 @@
-// These tests run the real main on a simulated machine.
-import random { Rng }
+// Runs the real main on a simulated machine. The tests in end_to_end/ have a file for each subject,
+// with that subject's own ledgers. This one has what several of them share, and the exit codes.
 import server/scenarios {
   CommandResult, check_all_or_nothing, check_concurrent, move_clock, power_loss, read_file_bytes,
   remove_file, run_command, write_file,
 }
 
-fn run(command: Str) -> CommandResult { run_command("book {command}") }
+pub fn run(command: Str) -> CommandResult { run_command("book {command}") }
 
-fn output_of(command: Str) -> Text {
+pub fn output_of(command: Str) -> Text {
   outcome = run(command)
   expect outcome.exit_code == 0
   outcome.stdout
 }
 
-fn failure(exit_code: Int, message: Str) -> CommandResult {
+pub fn failure(exit_code: Int, message: Str) -> CommandResult {
   CommandResult { exit_code, stderr: "artefact-ledger: {message}\n" }
 }
 
-const start = "start --artefact R-17 --unit ohm --pilot NPL --on 2020-03-02"
-
 // Runs a scene on a machine where these commands have been run.
-fn after(commands: [Text], scene: fn()) {
+pub fn after(commands: [Text], scene: fn()) {
   scenarios.run(main, autostart: false, () => {
     for command in commands { _ = output_of(command) }
     scene()
   })
 }
+
+// Runs a scene on a machine that has these files as its ledger.
+pub fn with_ledger(files: [(Str, [u8])], scene: fn()) {
+  after([], () => {
+    for (name, contents) in files { write_file("book/{name}", contents) }
+    scene()
+  })
+}
+
+// entries.end is never synced, so a power loss leaves an audit with this line.
+pub const length_not_noted =
+  "The ledger's length wasn't noted in this folder, so later entries may be missing.\n"
+
+pub const start = "start --artefact R-17 --unit ohm --pilot NPL --on 2020-03-02"
+
+// A result of the pilot's that can follow `start`.
+pub const first_repeat = "result NPL --on 2020-03-03 --value 100.2 --uncertainty 0.1"
+
+// The drift is 0.001 a day, and the pilot's repeats are on days 0 and 100.
+pub const circulation: List<Text> = [
+  start,
+  "result NPL --on 2020-03-02 --value 100.000 --uncertainty 0.004",
+  "ship PTB --on 2020-03-05",
+  "receive PTB --on 2020-03-08",
+  "result PTB --on 2020-04-20 --on 2020-04-22 --value 100.053 --uncertainty 0.001",
+  "ship NPL --on 2020-06-01",
+  "receive NPL --on 2020-06-03",
+  "result NPL --on 2020-06-10 --value 100.100 --uncertainty 0.004",
+  "ship LNE --on 2020-06-11",
+  "receive LNE --on 2020-06-12",
+  "result LNE --on 2020-07-30 --value 100.130 --uncertainty 0.003",
+]
+
+// Entry 8 of `circulation`, with other numbers.
+pub fn last_repeat(value: Str, uncertainty: Str = "0.004") -> Text {
+  "result NPL --on 2020-06-10 --value {value} --uncertainty {uncertainty}"
+}
+
+// After `circulation`, PTB gets the artefact a second time, and measures it on day 200.
+pub const second_visit: List<Text> = [
+  "ship PTB --on 2020-08-01",
+  "receive PTB --on 2020-08-03",
+  "result PTB --on 2020-09-18 --value 100.209 --uncertainty 0.001",
+]
 
 test "each entry is confirmed with its number" with scenarios {
   after([], () => {
@@ -76,156 +118,6 @@ test "a correction records each field as given, and each name in capitals" with 
   )
 }
 
-test "the pilot's results count as the pilot's, however its name is typed" with scenarios {
-  after(
-    [
-      "start --artefact R-17 --unit ohm --pilot ' npl' --on 2020-03-02",
-      "result NPL --on 2020-03-02 --value 1 --uncertainty 1",
-      "result Npl --on 2020-03-03 --value 1 --uncertainty 1",
-    ],
-    () => {
-      expect output_of("drift").contains("fitted to 2 results from the pilot")
-      expect output_of("scores")
-        == "R-17, piloted by NPL, as of entry 3. Unit: ohm.\nNo participant has a result yet.\n"
-      expect run("ship npl --on 2020-03-04")
-        == failure(1, "the artefact can't be shipped from NPL to NPL")
-    },
-  )
-}
-
-test "the pilot is still the pilot when its name is pasted with a no-break space" with scenarios {
-  pasted = "'TÜBİTAK\u{a0}UME'"
-  after(
-    [
-      "start --artefact R-17 --unit ohm --pilot 'TÜBİTAK UME' --on 2020-03-02",
-      "result 'TÜBİTAK UME' --on 2020-03-02 --value 1 --uncertainty 1",
-      "result 'TÜBİTAK UME' --on 2020-03-03 --value 1 --uncertainty 1",
-      "ship PTB --on 2020-03-05",
-      "receive PTB --on 2020-03-08",
-      "ship {pasted} --on 2020-04-01",
-      "receive {pasted} --on 2020-04-03",
-      "result {pasted} --on 2020-04-04 --value 1 --uncertainty 1",
-    ],
-    () => {
-      expect output_of("drift").contains("fitted to 3 results from the pilot")
-    },
-  )
-}
-
-test "the pilot is still the pilot when its name is pasted with a minus sign" with scenarios {
-  after(
-    [
-      "start --artefact M-5 --unit g --pilot NMI-A --on 2020-01-01",
-      "result NMI-A --on 2020-01-01 --value 10.000 --uncertainty 0.001",
-      "result NMI-A --on 2020-01-03 --value 10.000 --uncertainty 0.001",
-      "ship PTB --on 2020-01-10",
-      "receive PTB --on 2020-01-12",
-      "result PTB --on 2020-02-01 --value 10.020 --uncertainty 0.001",
-    ],
-    () => {
-      pasted = "NMI\u{2212}A"
-      expect output_of("ship {pasted} --on 2020-02-02")
-        == "entry 7: shipped to NMI-A on 2020-02-02\n"
-      _ = output_of("receive {pasted} --on 2020-02-04")
-      _ = output_of("result {pasted} --on 2020-03-01 --value 10.000 --uncertainty 0.001")
-      expect output_of("scores").ends_with("8.51  FAIL\n")
-    },
-  )
-}
-
-test "the pilot is still the pilot when its name is pasted with a curly apostrophe" with scenarios {
-  after([`start --artefact M-6 --unit g --pilot "L'INM" --on 2020-01-01`], () => {
-    expect output_of("result L\u{2019}INM --on 2020-01-01 --value 10.000 --uncertainty 0.001")
-      == "entry 2: L'INM measured 10.000 (u = 0.001) on 2020-01-01\n"
-  })
-}
-
-// The build that took a minus sign for no dash wrote this ledger. Its pilot is NMI-A, and entries 7
-// to 9 have that name with U+2212.
-const two_spellings = embed "../test/two_spellings/"
-
-test "a ledger that has both spellings keeps two laboratories, until it's put right"
-    with scenarios {
-  after([], () => {
-    for (name, contents) in two_spellings { write_file("book/{name}", contents) }
-    expect output_of("scores") == """
-      M-5, piloted by NMI-A, as of entry 9. Unit: g.
-
-      entry  lab      day   value   drift  deviation  U(k=2)    En  verdict
-          6  PTB    31.00  10.020  10.000      0.020   0.042  0.47  pass (extrapolated)
-          9  NMI\u{2212}A  60.00  10.000  10.000      0.000   0.083  0.00  pass (extrapolated)
-
-      """
-    expect output_of("report nmi\u{2212}a").contains("Entry 9, ")
-    for command in [
-      "withdraw 9 --reason pasted",
-      "correct 7 --reason pasted ship NMI-A --on 2020-02-02",
-      "result NMI\u{2212}A --on 2020-03-01 --value 10.000 --uncertainty 0.001",
-    ] {
-      _ = output_of(command)
-    }
-
-    expect output_of("scores").ends_with("8.51  FAIL\n")
-  })
-}
-
-// Ways to type a character that a reader would take for the same one.
-fn look_alikes(char: Char) -> List<Text> {
-  match char {
-    ' ' => [" ", "  ", "\u{a0}", "\u{2009}", " \u{3000}"]
-    '-' => ["-", "\u{2010}", "\u{2011}", "\u{2013}"]
-    'I' => ["I", "i", "İ", "ı", "Ｉ"]
-    'Ü' => ["Ü", "ü", "U\u{308}"]
-    else => ["{char}", "{char.lower_ascii()}"]
-  }
-}
-
-const invisible: List<Text> = ["\u{ad}", "\u{200b}", "\u{2060}", "\u{feff}"]
-
-fn retyped(name: Str, edit rng: Rng) -> Text {
-  var text = ""
-  for char in name.chars {
-    if rng.below(8) == 0 { text.add(invisible[rng.below(invisible.size)]) }
-    text.add(rng.choice(look_alikes(char)) else panic("a character looks like itself"))
-  }
-
-  text
-}
-
-test "once a laboratory is in the ledger, any name that reads the same means it" (seed: u32)
-    with scenarios {
-  (pilot, participant) = ("TÜBITAK UME", "NMI-A")
-  var rng = random.new(seed)
-  after([], () => {
-    for command in [
-      "start --artefact R-17 --unit ohm --pilot '{pilot}' --on 2020-03-02",
-      "ship '{participant}' --on 2020-03-05",
-    ] {
-      expect run_command("plain {command}").exit_code == 0 and run(command).exit_code == 0
-    }
-
-    for (command, lab) in [
-      ("result LAB --on 2020-03-02 --value 1 --uncertainty 1", pilot),
-      ("receive LAB --on 2020-03-08", participant),
-      ("result LAB --on 2020-03-09 --value 2 --uncertainty 1", participant),
-      ("ship LAB --on 2020-03-10", pilot),
-      ("receive LAB --on 2020-03-11", pilot),
-      ("result LAB --on 2020-03-12 --value 3 --uncertainty 1", pilot),
-      ("correct 1 --reason a start --artefact R --unit g --pilot LAB --on 2020-03-01", pilot),
-      ("correct 2 --reason b ship LAB --on 2020-03-04", participant),
-      ("correct 4 --reason c receive LAB --on 2020-03-07", participant),
-      ("correct 5 --reason d result LAB --on 2020-03-08 --value 4 --uncertainty 1", participant),
-      ("shared LAB --uncertainty 0.5", pilot),
-      ("shared LAB --uncertainty 0.5", participant),
-      ("correct 14 --reason e shared LAB --uncertainty 0.4", participant),
-      ("report LAB", participant),
-    ] {
-      expect output_of(command.replace("LAB", "'{retyped(lab, edit rng)}'"))
-        == run_command("plain {command.replace("LAB", "'{lab}'")}").stdout
-    }
-  })
-}
-
 test "a comparison whose start was withdrawn can be started afresh" with scenarios {
   after([start, "withdraw 1 --reason 'wrong folder'"], () => {
     for command in ["status", "ship PTB --on 2020-03-05"] {
@@ -273,16 +165,16 @@ test "a refusal exits with 1, and records nothing" with scenarios {
 }
 
 test "a refused correction says why, and records nothing" with scenarios {
-  after([start, repeat, "ship PTB --on 2020-03-05", "withdraw 3 --reason early"], () => {
+  after([start, first_repeat, "ship PTB --on 2020-03-05", "withdraw 3 --reason early"], () => {
     before = output_of("audit")
     for (command, reason) in [
       ("withdraw 3 --reason x", "entry 3 has been withdrawn"),
       ("withdraw 4 --reason x", "entry 4 is itself a correction, so name the original, entry 3"),
       ("withdraw 1 --reason x", "entry 2 would then be wrong: the comparison hasn't been started"),
       ("correct 2 --reason x ship PTB --on 2020-03-05", "entry 2 is a result, and has to stay one"),
-      ("correct 3 --reason x {repeat}", "entry 3 has been withdrawn"),
-      ("correct 1 --reason x {repeat}", "entry 1 is a start, and has to stay one"),
-      ("correct 2 --reason x {repeat}", "entry 2 already says that"),
+      ("correct 3 --reason x {first_repeat}", "entry 3 has been withdrawn"),
+      ("correct 1 --reason x {first_repeat}", "entry 1 is a start, and has to stay one"),
+      ("correct 2 --reason x {first_repeat}", "entry 2 already says that"),
       (
         "correct 2 --reason x result NPL --on 9999-12-31 --value 1 --uncertainty 1",
         "9999-12-31 is in the future",
@@ -339,8 +231,6 @@ test "the status shows what stands, now or as of an earlier entry" with scenario
   })
 }
 
-const repeat = "result NPL --on 2020-03-03 --value 100.2 --uncertainty 0.1"
-
 // Tries a kill, a power loss and a failing disk at each of the command's file operations.
 fn check_survives_failures(command: Str) {
   // That file holds no entries. It's a lower bound on the log's length, which a crash leaves stale.
@@ -351,7 +241,7 @@ test "whatever fails, a ledger is started or it isn't" with scenarios {
   after([], () => check_survives_failures("book {start}"))
 }
 
-// Each of these can follow `start` and `repeat`.
+// Each of these can follow `start` and `first_repeat`.
 table Writing | command: Str {
   ship        | "book ship PTB --on 2020-03-05"
   measure     | "book result NPL --on 2020-03-06 --value 100.3 --uncertainty 0.1"
@@ -360,15 +250,11 @@ table Writing | command: Str {
 
 test "whatever fails, an entry is recorded once or not at all" with scenarios {
   command = each(Writing.all).command
-  after([start, repeat], () => check_survives_failures(command))
+  after([start, first_repeat], () => check_survives_failures(command))
 }
 
-// entries.end is never synced, so a power loss leaves an audit with this line.
-const length_not_noted =
-  "The ledger's length wasn't noted in this folder, so later entries may be missing.\n"
-
 test "an entry that an audit shows after a kill survives a power loss" with scenarios {
-  after([start, repeat], () => {
+  after([start, first_repeat], () => {
     simulate(replay: "crash(Disk.sync_yielding, 1)", () => {
       _ = run_command(Writing.ship.command)
     })
@@ -398,7 +284,7 @@ test "an entry that's shown after a second kill survives a power loss" with scen
 
 test "whatever fails, the next command says nothing that a power loss can undo" with scenarios {
   command = each(Writing.all).command
-  after([start, repeat], () => {
+  after([start, first_repeat], () => {
     simulate(() => { _ = run_command(command) })
     seen = output_of("status")
     power_loss()
@@ -409,12 +295,12 @@ test "whatever fails, the next command says nothing that a power loss can undo" 
 test "two commands at once act as if one ran after the other" with scenarios {
   first = each(Writing.all).command
   second = each(Writing.ship.command, Writing.measure.command, "book status")
-  after([start, repeat], () => check_concurrent(first, second, reads: ["book status"]))
+  after([start, first_repeat], () => check_concurrent(first, second, reads: ["book status"]))
 }
 
 test "of two spellings of a result at once, only one is recorded" with scenarios {
   result = Writing.measure.command
-  after([start, repeat], () => {
+  after([start, first_repeat], () => {
     check_concurrent(result, result.replace("100.3", "100.30"), reads: ["book status"])
   })
 }
@@ -426,7 +312,7 @@ test "of two starts at once, only one is recorded" with scenarios {
 
 test "a damaged or shortened log is reported, and is left as it is" (position: u16, is_cut: Bool)
     with scenarios {
-  after([start, repeat], () => {
+  after([start, first_repeat], () => {
     var log = read_file_bytes("book/entries.0") else panic("the log was written")
     at = Int(position) % (log.find_last('}') else panic("an entry is JSON"))
     if is_cut { log.truncate(at) } else { log[at] ^= 1 }
@@ -489,7 +375,7 @@ test "wherever a log is cut, no audit passes it off as whole" (position: u16) wi
 test "whichever file is lost, the ledger goes on whole or is said to be damaged" with scenarios {
   was_killed = each(false, true)
   lost = each("0", "1", "end")
-  after([start, repeat], () => {
+  after([start, first_repeat], () => {
     // Recovery moves the entries from entries.0 to entries.1.
     if was_killed {
       simulate(replay: "crash(Disk.sync_yielding, 1)", () => { _ = run("withdraw 2 --reason x") })
@@ -507,21 +393,6 @@ test "whichever file is lost, the ledger goes on whole or is said to be damaged"
     }
   })
 }
-
-// The drift is 0.001 a day, and the pilot's repeats are on days 0 and 100.
-const circulation: List<Text> = [
-  start,
-  "result NPL --on 2020-03-02 --value 100.000 --uncertainty 0.004",
-  "ship PTB --on 2020-03-05",
-  "receive PTB --on 2020-03-08",
-  "result PTB --on 2020-04-20 --on 2020-04-22 --value 100.053 --uncertainty 0.001",
-  "ship NPL --on 2020-06-01",
-  "receive NPL --on 2020-06-03",
-  "result NPL --on 2020-06-10 --value 100.100 --uncertainty 0.004",
-  "ship LNE --on 2020-06-11",
-  "receive LNE --on 2020-06-12",
-  "result LNE --on 2020-07-30 --value 100.130 --uncertainty 0.003",
-]
 
 test "the drift and the scores match a calculation by hand" with scenarios {
   after(circulation, () => {
@@ -559,163 +430,9 @@ test "a result that's exactly U from the drift passes" with scenarios {
   })
 }
 
-fn last_repeat(value: Str, uncertainty: Str = "0.004") -> Text {
-  "result NPL --on 2020-06-10 --value {value} --uncertainty {uncertainty}"
-}
-
-test "a repeat that's retyped with other digits is refused, and fails nobody" with scenarios {
-  retyped_repeat = each(last_repeat("100.1"), last_repeat("100.100", "4e-3"))
-  after(circulation[..8].map(command => command.replace("100.053", "100.056")), () => {
-    expect run(retyped_repeat) == failure(1, "entry 8 already says that")
-    expect output_of("scores").contains("1.00  pass")
-  })
-}
-
-test "a result's numbers can be rewritten, but never into a second copy of it" with scenarios {
-  result = "result NPL --on 2020-03-02"
-  repeated = failure(1, "entry 2 already says that")
-  after([start], () => {
-    expect output_of("{result} --value 100.100 --uncertainty 0.004")
-      == "entry 2: NPL measured 100.100 (u = 0.004) on 2020-03-02\n"
-    expect run("{result} --value 100.1 --uncertainty 4e-3") == repeated
-    expect output_of(
-      "correct 2 --reason 'as certified' {result} --value 100.1000 --uncertainty 0.0040"
-    )
-      == "entry 3: corrects entry 2 (as certified): NPL measured 100.1000 (u = 0.0040) on 2020-03-02\n"
-    expect output_of("{result} --value 100.10000000000000000001 --uncertainty 0.004")
-      == "entry 4: NPL measured 100.10000000000000000001 (u = 0.004) on 2020-03-02\n"
-    expect run("correct 4 --reason rounded {result} --value 1.001e2 --uncertainty 0.004")
-      == repeated
-    expect run("{result} --value +100.100 --uncertainty 0.004") == repeated
-    expect output_of("{result} --value 100.1 --uncertainty 0.0041")
-      == "entry 5: NPL measured 100.1 (u = 0.0041) on 2020-03-02\n"
-  })
-}
-
-// The build that compared numbers as text wrote this ledger. It's `circulation` as far as entry 8,
-// with PTB's value as 100.056. Entry 9 says what entry 8 does, with 100.1 for 100.100.
-const retyped_pair = embed "../test/retyped_pair/"
-
-fn with_retyped_pair(scene: fn()) {
-  after([], () => {
-    for (name, contents) in retyped_pair { write_file("book/{name}", contents) }
-    scene()
-  })
-}
-
-test "a ledger that has a result twice gives the scores that it gave, and goes on" with scenarios {
-  with_retyped_pair(() => {
-    scores = """
-      R-17, piloted by NPL, as of entry 9. Unit: ohm.
-
-      entry  lab    day    value     drift  deviation  U(k=2)    En  verdict
-          5  PTB  50.00  100.056  100.0500     0.0060  0.0053  1.13  FAIL
-
-      Entry 9 is the same result as entry 8, and both count.
-
-      """
-    expect output_of("scores") == scores
-    for command in [
-      "ship LNE --on 2020-06-11",
-      last_repeat("100.101"),
-      "correct 2 --reason typo result NPL --on 2020-03-03 --value 100.001 --uncertainty 0.004",
-      "correct 4 --reason typo receive PTB --on 2020-03-09",
-      "withdraw 5 --reason noisy",
-    ] {
-      _ = output_of(command)
-    }
-
-    expect output_of("scores --as-of 9") == scores
-    expect output_of("audit").ends_with("Replayed 14 entries by the ledger's rules.\n")
-  })
-}
-
-test "the scores name such a pair after the scatter, and only while both stand" with scenarios {
-  with_retyped_pair(() => {
-    expect output_of("scores --as-of 8").ends_with("1.00  pass\n")
-    _ = output_of(last_repeat("100.120"))
-    expect output_of("scores").lines()[4..] == [
-      "",
-      "The pilot's results scatter with a Birge ratio of 2.89, which has widened every U.",
-      "Entry 9 is the same result as entry 8, and both count.",
-    ]
-
-    expect not output_of("report PTB").contains("same result")
-    _ = output_of("withdraw 5 --reason noisy")
-    expect output_of("scores").lines()[1..] == ["No participant has a result yet."]
-  })
-}
-
-test "either of such a pair can be withdrawn, or corrected to something different" with scenarios {
-  entry = each(8, 9)
-  is_withdrawn = each(false, true)
-  with_retyped_pair(() => {
-    if is_withdrawn {
-      _ = output_of("withdraw {entry} --reason twice")
-      expect output_of("scores").ends_with("1.00  pass\n")
-    } else {
-      _ = output_of("correct {entry} --reason typo {last_repeat("100.102")}")
-      expect output_of("status").contains("{entry}  NPL  100.102")
-    }
-  })
-}
-
-test "a result that such a pair already has is refused, by the lowest other entry" with scenarios {
-  with_retyped_pair(() => {
-    for (command, entry) in [
-      (last_repeat("100.1"), 8),
-      (last_repeat("100.10"), 8),
-      ("correct 2 --reason x {last_repeat("100.1")}", 8),
-      ("correct 9 --reason x {last_repeat("100.10")}", 8),
-      ("correct 8 --reason x {last_repeat("100.10")}", 9),
-      ("correct 9 --reason unchanged {last_repeat("100.1")}", 9),
-    ] {
-      expect run(command) == failure(1, "entry {entry} already says that")
-    }
-
-    _ = output_of("withdraw 8 --reason twice")
-    expect run(last_repeat("100.100")) == failure(1, "entry 9 already says that")
-    _ = output_of("correct 9 --reason 'as certified' {last_repeat("100.100")}")
-  })
-}
-
 test "an uncertainty of exactly 1e-13 of the value is accepted" with scenarios {
   after([start], () => {
     expect run("result NPL --on 2020-03-02 --value 100 --uncertainty 1e-11").exit_code == 0
-  })
-}
-
-test "a mistyped pilot shows in the scores, and README's commands put it right" with scenarios {
-  mistyped = circulation[..5] + circulation[5..8].map(command => command.replace("NPL", "NLP"))
-  after(mistyped, () => {
-    expect run("scores")
-      == failure(1, "a drift line needs results from the pilot on two different dates")
-    expect output_of("status").contains("8  NLP  100.100")
-    _ = output_of("result NPL --on 2020-03-03 --value 100.001 --uncertainty 0.004")
-    expect output_of("scores").contains("8  NLP  100.00  100.100")
-
-    for command in [
-      "withdraw 8 --reason 'pilot mistyped'",
-      "correct 6 --reason 'pilot mistyped' ship NPL --on 2020-06-01",
-      last_repeat("100.100"),
-    ] {
-      _ = output_of(command)
-    }
-
-    expect output_of("drift").contains("fitted to 3 results from the pilot")
-    expect not output_of("status").contains("NLP") and not output_of("scores").contains("NLP")
-  })
-}
-
-test "a pilot that was mistyped at the start can be put right too" with scenarios {
-  mistyped = circulation[..2].map(command => command.replace("NPL", "NLP")) + circulation[2..8]
-  after(mistyped, () => {
-    for command in ["withdraw 2 --reason typo", "correct 1 --reason typo {start}", circulation[1]] {
-      _ = output_of(command)
-    }
-
-    expect output_of("scores")
-      .ends_with("5  PTB  50.00  100.053  100.0500     0.0030  0.0060  0.50  pass\n")
   })
 }
 
@@ -787,13 +504,6 @@ test "a report has one laboratory's results, with their uncertainty budgets" wit
       == failure(1, "NPL is the pilot, whose results aren't scored (see `drift`)")
   })
 }
-
-// PTB gets the artefact a second time, and measures it on day 200.
-const second_visit: List<Text> = [
-  "ship PTB --on 2020-08-01",
-  "receive PTB --on 2020-08-03",
-  "result PTB --on 2020-09-18 --value 100.209 --uncertainty 0.001",
-]
 
 test "a report has all of a laboratory's stays and results" with scenarios {
   after(circulation + second_visit, () => {
