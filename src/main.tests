@@ -1,9 +1,6 @@
 // Runs the real main on a simulated machine. The tests in end_to_end/ have a file for each subject,
 // with that subject's own ledgers. This one has what several of them share, and the exit codes.
-import server/scenarios {
-  CommandResult, check_all_or_nothing, check_concurrent, move_clock, power_loss, read_file_bytes,
-  remove_file, run_command, write_file,
-}
+import server/scenarios { CommandResult, move_clock, run_command, write_file }
 
 pub fn run(command: Str) -> CommandResult { run_command("book {command}") }
 
@@ -228,169 +225,6 @@ test "the status shows what stands, now or as of an earlier entry" with scenario
       """
     expect output_of("status --as-of 2") == first
     expect run("status --as-of 5") == failure(1, "there's no entry 5")
-  })
-}
-
-// Tries a kill, a power loss and a failing disk at each of the command's file operations.
-fn check_survives_failures(command: Str) {
-  // That file holds no entries. It's a lower bound on the log's length, which a crash leaves stale.
-  check_all_or_nothing(command, reads: ["book status"], ignored_files: ["book/entries.end"])
-}
-
-test "whatever fails, a ledger is started or it isn't" with scenarios {
-  after([], () => check_survives_failures("book {start}"))
-}
-
-// Each of these can follow `start` and `first_repeat`.
-table Writing | command: Str {
-  ship        | "book ship PTB --on 2020-03-05"
-  measure     | "book result NPL --on 2020-03-06 --value 100.3 --uncertainty 0.1"
-  withdraw    | "book withdraw 2 --reason noisy"
-}
-
-test "whatever fails, an entry is recorded once or not at all" with scenarios {
-  command = each(Writing.all).command
-  after([start, first_repeat], () => check_survives_failures(command))
-}
-
-test "an entry that an audit shows after a kill survives a power loss" with scenarios {
-  after([start, first_repeat], () => {
-    simulate(replay: "crash(Disk.sync_yielding, 1)", () => {
-      _ = run_command(Writing.ship.command)
-    })
-
-    seen = output_of("audit")
-    power_loss()
-    expect seen.contains("shipped to PTB") and output_of("audit") == seen + length_not_noted
-  })
-}
-
-test "an entry that's shown after a second kill survives a power loss" with scenarios {
-  after([start], () => {
-    // The second writer's recovery moves the entries from entries.0 to entries.1.
-    simulate(replay: "crash(Disk.sync_yielding, 1), crash(Disk.sync_yielding, 3)", () => {
-      exit_codes = [2, 3, 4].map(value => {
-        run("result NPL --on 2020-03-03 --value {value} --uncertainty 1").exit_code
-      })
-
-      expect exit_codes == [137, 0, 137]
-    })
-
-    seen = output_of("audit")
-    power_loss()
-    expect seen.contains("Replayed 4 entries") and output_of("audit") == seen + length_not_noted
-  })
-}
-
-test "whatever fails, the next command says nothing that a power loss can undo" with scenarios {
-  command = each(Writing.all).command
-  after([start, first_repeat], () => {
-    simulate(() => { _ = run_command(command) })
-    seen = output_of("status")
-    power_loss()
-    expect output_of("status") == seen
-  })
-}
-
-test "two commands at once act as if one ran after the other" with scenarios {
-  first = each(Writing.all).command
-  second = each(Writing.ship.command, Writing.measure.command, "book status")
-  after([start, first_repeat], () => check_concurrent(first, second, reads: ["book status"]))
-}
-
-test "of two spellings of a result at once, only one is recorded" with scenarios {
-  result = Writing.measure.command
-  after([start, first_repeat], () => {
-    check_concurrent(result, result.replace("100.3", "100.30"), reads: ["book status"])
-  })
-}
-
-test "of two starts at once, only one is recorded" with scenarios {
-  other = "book start --artefact K-4 --unit g --pilot LNE --on 2020-04-01"
-  after([], () => check_concurrent("book {start}", other, reads: ["book status"]))
-}
-
-test "a damaged or shortened log is reported, and is left as it is" (position: u16, is_cut: Bool)
-    with scenarios {
-  after([start, first_repeat], () => {
-    var log = read_file_bytes("book/entries.0") else panic("the log was written")
-    at = Int(position) % (log.find_last('}') else panic("an entry is JSON"))
-    if is_cut { log.truncate(at) } else { log[at] ^= 1 }
-    write_file("book/entries.0", log)
-    expect run("audit").exit_code == 3
-    expect run("ship PTB --on 2020-03-05").exit_code == 3
-    expect read_file_bytes("book/entries.0") == log
-  })
-}
-
-const four_entries: List<Text> = [
-  "start --artefact M-7 --unit g --pilot NPL --on 2020-01-01",
-  "result NPL --on 2020-01-01 --value 10.000 --uncertainty 0.001",
-  "ship PTB --on 2020-01-10",
-  "receive PTB --on 2020-01-12",
-]
-
-test "the audit of a copy that a full disk cut short says that entries may be missing"
-    with scenarios {
-  after(four_entries, () => {
-    first_two = output_of("audit").lines()[..2].join("\n")
-    log = read_file_bytes("book/entries.0") else panic("the log was written")
-    write_file("book/entries.0", log[..400])
-    for name in ["entries.1", "entries.end"] { write_file("book/{name}", "") }
-    expect output_of("audit")
-      == "{first_two}\nReplayed 2 entries by the ledger's rules.\n{length_not_noted}"
-  })
-}
-
-type LengthNote = whole | emptied | removed
-
-test "wherever a log is cut, no audit passes it off as whole" (position: u16) with scenarios {
-  note = each(LengthNote.all)
-  is_cut = each(false, true)
-  after(four_entries, () => {
-    (whole_audit, whole_status) = (output_of("audit"), output_of("status"))
-    expect whole_audit.ends_with("Replayed 4 entries by the ledger's rules.\n")
-    log = read_file_bytes("book/entries.0") else panic("the log was written")
-    if is_cut {
-      write_file("book/entries.0", log[..Int(position) % log.size])
-    }
-
-    if note == :emptied { write_file("book/entries.end", "") }
-    if note == :removed { remove_file("book/entries.end") }
-
-    audit = run("audit")
-    if is_cut and audit.exit_code == 3 { return }
-    expect audit.exit_code == 0
-    if note == :whole {
-      expect audit.stdout == whole_audit
-    } else if is_cut {
-      expect audit.stdout.ends_with("by the ledger's rules.\n{length_not_noted}")
-    } else {
-      expect audit.stdout == whole_audit + length_not_noted
-      expect output_of("status") == whole_status
-    }
-  })
-}
-
-test "whichever file is lost, the ledger goes on whole or is said to be damaged" with scenarios {
-  was_killed = each(false, true)
-  lost = each("0", "1", "end")
-  after([start, first_repeat], () => {
-    // Recovery moves the entries from entries.0 to entries.1.
-    if was_killed {
-      simulate(replay: "crash(Disk.sync_yielding, 1)", () => { _ = run("withdraw 2 --reason x") })
-    }
-
-    _ = output_of("result NPL --on 2020-03-04 --value 1 --uncertainty 1")
-    before = output_of("audit").lines()
-    remove_file("book/entries.{lost}")
-    shipping = run("ship PTB --on 2020-03-05")
-    if lost == (if was_killed { "1" } else { "0" }) {
-      expect shipping.exit_code == 3 and shipping.stderr.contains("restore a backup")
-    } else {
-      expect shipping.stdout == "entry {before.size}: shipped to PTB on 2020-03-05\n"
-      expect output_of("audit").lines().starts_with(before[..before.size - 1])
-    }
   })
 }
 
@@ -825,13 +659,6 @@ test "so does a correction or a withdrawal" with scenarios {
     }
 
     expect output_of("audit") == before
-  })
-}
-
-test "of a shared part and a result that clash, at once, only one is recorded" with scenarios {
-  other = each(Writing.measure.command, "book shared NPL --uncertainty 0.05")
-  after([start], () => {
-    check_concurrent("book shared NPL --uncertainty 0.1", other, reads: ["book status"])
   })
 }
 
