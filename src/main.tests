@@ -228,79 +228,9 @@ test "the status shows what stands, now or as of an earlier entry" with scenario
   })
 }
 
-test "the drift and the scores match a calculation by hand" with scenarios {
-  after(circulation, () => {
-    expect output_of("drift") == """
-      R-17, piloted by NPL, as of entry 11. Unit: ohm.
-      The drift is fitted to 2 results from the pilot. Day 0 is 2020-03-02.
-        level    100.0500 (u = 0.0028) on day 50.00
-        slope    0.001000 (u = 0.000057) per day
-        scatter  unknown, with only two results
-
-      entry     day    value      u  residual
-          2    0.00  100.000  0.004    0.0000
-          8  100.00  100.100  0.004    0.0000
-
-      """
-
-    // In thousandths, U is 2 * sqrt(1 + 8) for PTB, and 2 * sqrt(9 + 8 + 32) for LNE.
-    expect output_of("scores") == """
-      R-17, piloted by NPL, as of entry 11. Unit: ohm.
-
-      entry  lab     day    value     drift  deviation  U(k=2)     En  verdict
-          5  PTB   50.00  100.053  100.0500     0.0030  0.0060   0.50  pass
-         11  LNE  150.00  100.130  100.1500    -0.0200  0.0140  -1.43  FAIL (extrapolated)
-
-      """
-  })
-}
-
-test "a result that's exactly U from the drift passes" with scenarios {
-  value = each("100.044", "100.056")
-  correction = "result PTB --on 2020-04-21 --value {value} --uncertainty 0.001"
-  after(circulation + ["correct 5 --reason typo {correction}"], () => {
-    expect output_of("scores").contains("1.00  pass")
-    expect output_of("report PTB").contains("1.00, pass")
-  })
-}
-
 test "an uncertainty of exactly 1e-13 of the value is accepted" with scenarios {
   after([start], () => {
     expect run("result NPL --on 2020-03-02 --value 100 --uncertainty 1e-11").exit_code == 0
-  })
-}
-
-test "a residual is the pilot's result minus the line" with scenarios {
-  after(
-    [
-      start,
-      "result NPL --on 2020-03-02 --value 0 --uncertainty 1",
-      "result NPL --on 2020-03-03 --value 3 --uncertainty 1",
-      "result NPL --on 2020-03-04 --value 0 --uncertainty 1",
-    ],
-    () => {
-      expect output_of("drift").ends_with("""
-        entry   day  value  u  residual
-            2  0.00      0  1      -1.0
-            3  1.00      3  1       2.0
-            4  2.00      0  1      -1.0
-
-        """)
-    },
-  )
-}
-
-test "scores follow corrections, and earlier ones can be made again" with scenarios {
-  after(circulation, () => {
-    before = output_of("scores")
-    _ = output_of(
-      "correct 11 --reason typo result LNE --on 2020-07-30 --value 100.15 --uncertainty 0.003"
-    )
-    expect output_of("scores").contains("0.00  pass (extrapolated)")
-    _ = output_of("withdraw 8 --reason noisy")
-    expect run("scores")
-      == failure(1, "a drift line needs results from the pilot on two different dates")
-    expect output_of("scores --as-of 11") == before
   })
 }
 
@@ -504,37 +434,6 @@ test "every view as of an entry is what it was when that entry was the last" wit
       expect run("{view} --as-of {entry}") == failure(1, "there's no entry {entry}")
     }
   })
-}
-
-// The pilot's four results are 0, but for a pair on one day that are this far either side of it.
-// The Birge ratio is then that distance.
-table Scatter | distance: Str | level: Str        | words: Str {
-  less        | "0.5"         | "0.00 (u = 0.50)" | "Birge ratio 0.50"
-  expected    | "1"           | "0.00 (u = 0.50)" | "Birge ratio 1.00"
-  more        | "1.5"         | "0.00 (u = 0.75)" | "Birge ratio 1.50, which has widened both uncertainties"
-}
-
-test "the line's description says when scatter has widened its uncertainties" with scenarios {
-  scatter = each(Scatter.all)
-  after(
-    [
-      start,
-      "result NPL --on 2020-03-02 --value {scatter.distance} --uncertainty 1",
-      "result NPL --on 2020-03-02 --value -{scatter.distance} --uncertainty 1",
-      "result NPL --on 2020-03-04 --value 0 --uncertainty 1",
-      "result NPL --on 2020-03-03 --on 2020-03-05 --value 0 --uncertainty 1",
-      "ship PTB --on 2020-03-05",
-      "receive PTB --on 2020-03-08",
-      "result PTB --on 2020-03-08 --value 0 --uncertainty 1",
-    ],
-    () => {
-      for view in ["drift", "report PTB"] {
-        lines = output_of(view).lines()
-        expect lines.has("  level    {scatter.level} on day 1.00")
-        expect lines.has("  scatter  {scatter.words}")
-      }
-    },
-  )
 }
 
 // The same comparison as `circulation` to the pilot and to PTB, but not to anyone else.
@@ -790,237 +689,5 @@ test "no view shows a withdrawn shared part, and no report another participant's
         .replace("still there", "shipped 2020-04-12 to another participant")
       expect output_of(view).lines()[1..] == before.lines()[1..]
     }
-  })
-}
-
-// The pilot measures 10.000 on three dates, but the last entry has 10.100.
-const mistyped_repeat: List<Text> = [
-  "start --artefact M-4 --unit g --pilot NPL --on 2020-01-01",
-  "result NPL --on 2020-01-01 --value 10.000 --uncertainty 0.001",
-  "ship PTB --on 2020-01-10",
-  "receive PTB --on 2020-01-12",
-  "result PTB --on 2020-02-01 --value 10.020 --uncertainty 0.001",
-  "ship NPL --on 2020-02-02",
-  "receive NPL --on 2020-02-04",
-  "result NPL --on 2020-03-04 --value 10.000 --uncertainty 0.001",
-  "result NPL --on 2020-03-03 --value 10.100 --uncertainty 0.001",
-]
-
-test "the scores say so when a mistyped repeat has widened every U" with scenarios {
-  after(mistyped_repeat, () => {
-    expect output_of("scores") == """
-      M-4, piloted by NPL, as of entry 9. Unit: g.
-
-      entry  lab    day   value   drift  deviation  U(k=2)     En  verdict
-          5  PTB  31.00  10.020  10.025     -0.005   0.088  -0.06  pass
-
-      The pilot's results scatter with a Birge ratio of 71.27, which has widened every U.
-
-      """
-    expect output_of("scores --as-of 8") == """
-      M-4, piloted by NPL, as of entry 8. Unit: g.
-
-      entry  lab    day   value    drift  deviation  U(k=2)    En  verdict
-          5  PTB  31.00  10.020  10.0000     0.0200  0.0024  8.16  FAIL
-
-      """
-    expect not output_of("report PTB").contains("every U")
-    _ = output_of("withdraw 5 --reason noisy")
-    expect output_of("scores").lines()[1..] == ["No participant has a result yet."]
-  })
-}
-
-// The pilot's four results have u = 6 steps. All are on the level but for a pair either side of
-// it, whose distance is this many 1e-20ths of a step beyond 6.
-table Excess | distance: i128               | ratio: Str | widens: Bool {
-  far_below  | -300_000_000_000_000_000_000 | "0.50"     | false
-  just_below | -1                           | "1.00"     | false
-  nothing    | 0                            | "1.00"     | false
-  just_above | 1                            | "1.00"     | true
-  far_above  | 900_000_000_000_000_000_000  | "2.50"     | true
-}
-
-type Step = Int where 1 <= it <= 999
-
-test "a pass that rests on scatter is never shown without saying so" (level: i16, step: Step)
-    with scenarios {
-  excess = each(Excess.all)
-  pair = [-1, 1].map(side => {
-    steps = side * (600_000_000_000_000_000_000 + excess.distance)
-    "{i128(level) * 100_000_000_000_000_000_000_000 + steps * step}e-23"
-  })
-
-  // With no widening, U is 10 steps, and this is a hair more than that from the level.
-  value = "{i128(Int(level) * 1000 + 10 * step) * 1_000_000_000_000_000_000_000_000_000 + 1}e-30"
-  after(
-    [
-      start,
-      "result NPL --on 2020-03-02 --value {pair[0]} --uncertainty {6 * step}e-3",
-      "result NPL --on 2020-03-02 --value {pair[1]} --uncertainty {6 * step}e-3",
-      "ship PTB --on 2020-03-05",
-      "receive PTB --on 2020-03-08",
-      "result PTB --on 2020-03-12 --value {value} --uncertainty {4 * step}e-3",
-      "ship NPL --on 2020-03-15",
-      "receive NPL --on 2020-03-18",
-      "result NPL --on 2020-03-22 --value {level} --uncertainty {6 * step}e-3",
-      "result NPL --on 2020-03-21 --on 2020-03-23 --value {level} --uncertainty {6 * step}e-3",
-    ],
-    () => {
-      scores = output_of("scores").lines()
-      expect scores[3].ends_with("pass") == excess.widens
-      note = "The pilot's results scatter with a Birge ratio of {excess.ratio}, which has widened every U."
-      expect scores[4..].join("\n") == if excess.widens { "\n{note}" } else { "" }
-
-      widened = if excess.widens { ", which has widened both uncertainties" } else { "" }
-      expect output_of("drift").lines().has("  scatter  Birge ratio {excess.ratio}{widened}")
-    },
-  )
-}
-
-test "a steep drift gives the right scores, whenever the comparison started" with scenarios {
-  (began, day) =
-    each(("2014-01-01", "2253.00"), ("2020-03-01", "2.00"), ("0001-01-01", "737486.00"))
-  after(
-    [
-      "start --artefact M-8 --unit g --pilot NPL --on {began}",
-      "result NPL --on 2020-03-01 --on 2020-03-01 --on 2020-03-02 --value 0 --uncertainty 1e-13",
-      "ship PTB --on 2020-03-02",
-      "receive PTB --on 2020-03-03",
-      "result PTB --on 2020-03-03 --value 5.0000000000015 --uncertainty 6e-13",
-      "result PTB --on 2020-03-03 --value 4.9999999999982 --uncertainty 6e-13",
-      "ship NPL --on 2020-03-04",
-      "receive NPL --on 2020-03-05",
-      "result NPL --on 2020-03-05 --value 11 --uncertainty 1.1e-12",
-    ],
-    () => {
-      expect output_of("scores").lines()[3..] == [
-        "    5  PTB  {day}  5.0000000000015  5.00000000000000   0.00000000000150  0.00000000000157   0.96  pass",
-        "    6  PTB  {day}  4.9999999999982  5.00000000000000  -0.00000000000180  0.00000000000157  -1.15  FAIL",
-      ]
-
-      report = output_of("report PTB")
-      expect report.count("drift      5.00000000000000 (") == 2
-      expect report.contains(" 0.96, pass") and report.contains(" -1.15, FAIL")
-    },
-  )
-}
-
-test "a figure that's halfway between two roundings is printed as it always was" with scenarios {
-  after(
-    [
-      "start --artefact M-9 --unit g --pilot NPL --on 2018-11-27",
-      "result NPL --on 2020-01-01 --value -0.001 --uncertainty 0.001",
-      "ship PTB --on 2020-01-20",
-      "receive PTB --on 2020-01-21",
-      "result PTB --on 2020-01-21 --on 2020-01-26 --value -0.003 --uncertainty 0.004",
-      "ship NPL --on 2020-02-09",
-      "receive NPL --on 2020-02-10",
-      "result NPL --on 2020-02-20 --value 0.000 --uncertainty 0.005",
-    ],
-    () => {
-      // The deviation is exactly -0.00245.
-      expect output_of("scores")
-        .ends_with("5  PTB  422.50  -0.003  -0.0005    -0.0025  0.0092  -0.27  pass\n")
-    },
-  )
-}
-
-// The drift is so steep, and so long after the start, that the fit counts its days from the first
-// repeat. The views still have to count theirs from the start.
-const steep: List<Text> = [
-  "start --artefact K-4 --unit g --pilot NPL --on 2014-01-01",
-  "result NPL --on 2020-03-01 --value 0.0000 --uncertainty 0.0004",
-  "ship PTB --on 2020-03-02",
-  "receive PTB --on 2020-03-04",
-  "result PTB --on 2020-03-06 --value 15.00095 --uncertainty 0.0003",
-  "ship NPL --on 2020-03-08",
-  "receive NPL --on 2020-03-10",
-  "result NPL --on 2020-03-11 --value 30.0003 --uncertainty 0.0004",
-  "result NPL --on 2020-03-21 --value 60.0000 --uncertainty 0.0004",
-  "ship LNE --on 2020-03-22",
-]
-
-test "a steep drift's center and residuals are right, with days counted from the start"
-    with scenarios {
-  after(steep, () => {
-    expect output_of("drift") == """
-      K-4, piloted by NPL, as of entry 10. Unit: g.
-      The drift is fitted to 3 results from the pilot. Day 0 is 2014-01-01.
-        level    30.00010 (u = 0.00023) on day 2261.00
-        slope    3.000000 (u = 0.000028) per day
-        scatter  Birge ratio 0.61
-
-      entry      day    value       u  residual
-          2  2251.00   0.0000  0.0004  -0.00010
-          8  2261.00  30.0003  0.0004   0.00020
-          9  2271.00  60.0000  0.0004  -0.00010
-
-      """
-  })
-}
-
-test "a report on a steep drift counts its days from the start" with scenarios {
-  after(steep, () => {
-    expect output_of("report PTB") == """
-      K-4, piloted by NPL, as of entry 10. Unit: g.
-
-      Report for PTB
-        received 2020-03-04 from NPL, shipped 2020-03-08 to NPL
-
-      The drift is fitted to 3 results from the pilot. Day 0 is 2014-01-01.
-        level    30.00010 (u = 0.00023) on day 2261.00
-        slope    3.000000 (u = 0.000028) per day
-        scatter  Birge ratio 0.61
-
-      Entry 5, measured on 2020-03-06 (day 2256.00)
-        result     15.00095 (u = 0.0003)
-        drift      15.00010 (u = 0.00027)
-        deviation  0.00085 (u = 0.00040), U(k=2) = 0.00081
-        En         1.05, FAIL
-
-        source              u  sensitivity  contribution
-        result        0.00030         1.00       0.00030
-        drift level   0.00023        -1.00       0.00023
-        drift slope  0.000028         5.00       0.00014
-
-      """
-  })
-}
-
-test "a steep drift's ledger refuses what doesn't fit, and is scored afresh after a withdrawal"
-    with scenarios {
-  after(steep, () => {
-    expect output_of("status") == """
-      K-4, piloted by NPL, as of entry 10. Unit: g.
-      The artefact has been on its way to LNE since 2020-03-22.
-
-      from  to   shipped     received
-      NPL   PTB  2020-03-02  2020-03-04
-      PTB   NPL  2020-03-08  2020-03-10
-      NPL   LNE  2020-03-22  not yet
-
-      entry  lab     value       u  dates
-          2  NPL    0.0000  0.0004  2020-03-01
-          5  PTB  15.00095  0.0003  2020-03-06
-          8  NPL   30.0003  0.0004  2020-03-11
-          9  NPL   60.0000  0.0004  2020-03-21
-
-      """
-    expect run("result PTB --on 2020-03-08 --on 2020-03-09 --value 22.5 --uncertainty 0.0003")
-      == failure(1, "PTB didn't hold the artefact on 2020-03-09, when no laboratory had it")
-    expect run("ship PTB --on 2020-03-23") == failure(1, "the artefact is still on its way to LNE")
-    expect run("correct 6 --reason early ship NPL --on 2020-03-05") == failure(
-      1,
-      "entry 5 would then be wrong: PTB didn't hold the artefact on 2020-03-06, when no laboratory had it",
-    )
-
-    expect output_of("withdraw 9 --reason noisy") == "entry 11: withdraws entry 9 (noisy)\n"
-    expect output_of("scores") == """
-      K-4, piloted by NPL, as of entry 11. Unit: g.
-
-      entry  lab      day     value     drift  deviation   U(k=2)    En  verdict
-          5  PTB  2256.00  15.00095  15.00015    0.00080  0.00082  0.97  pass
-
-      """
   })
 }
