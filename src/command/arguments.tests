@@ -6,7 +6,7 @@ test "a name as it's printed names the same laboratory" (typed: Label) {
   expect lab_named(lab_named(typed)) == lab_named(typed)
 }
 
-test "so does one with a dotless i or a sharp s" {
+test "a printed name with a dotless i or a sharp s names the same laboratory" {
   printed = lab_named(each("Işık", "İpek", "Meßamt", "ΐ"))
   expect lab_named(printed) == printed
 }

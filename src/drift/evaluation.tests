@@ -210,7 +210,7 @@ test "a result passes up to its expanded uncertainty, and no further" (scale: Sc
 
 type DaysEarly = Int where 0 <= it <= 730_000
 
-test "so it does however steep the drift, and however early the start" (
+test "a result passes up to its U, however steep the drift and however early the start" (
   scale: Scale,
   days_early: DaysEarly,
 ) {

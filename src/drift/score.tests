@@ -35,7 +35,7 @@ test "scores agree with the normal equations" (repeats: List<Sample>, lab: Sampl
   expect_agrees(repeats, lab)
 }
 
-test "so does one that's far from two close and very unequal days" {
+test "a score that's far from two close and very unequal days agrees with the normal equations" {
   sure = Sample { day: 38, value: 1, uncertainty: 1 }
   repeats = [sure, Sample { day: 39, value: 2, uncertainty: 35 }, sure]
   lab = Sample { day: 1, value: 1, uncertainty: 1 }

@@ -63,7 +63,8 @@ test "a ledger that has a result twice gives the scores that it gave, and goes o
   })
 }
 
-test "the scores name such a pair after the scatter, and only while both stand" with scenarios {
+test "the scores name a duplicate after the scatter, and only while both results stand"
+    with scenarios {
   with_ledger(retyped_pair, () => {
     expect output_of("scores --as-of 8").ends_with("1.00  pass\n")
     _ = output_of(last_repeat("100.120"))
@@ -79,7 +80,8 @@ test "the scores name such a pair after the scatter, and only while both stand" 
   })
 }
 
-test "either of such a pair can be withdrawn, or corrected to something different" with scenarios {
+test "a duplicate or its original can be withdrawn, or corrected to something different"
+    with scenarios {
   entry = each(8, 9)
   is_withdrawn = each(false, true)
   with_ledger(retyped_pair, () => {
@@ -93,7 +95,7 @@ test "either of such a pair can be withdrawn, or corrected to something differen
   })
 }
 
-test "a result that such a pair already has is refused, by the lowest other entry" with scenarios {
+test "a result that's already there twice is refused, by the lowest other entry" with scenarios {
   with_ledger(retyped_pair, () => {
     for (command, entry) in [
       (last_repeat("100.1"), 8),

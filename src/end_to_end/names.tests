@@ -128,7 +128,7 @@ test "once a laboratory is in the ledger, any name that reads the same means it"
 // to 9 have that name with U+2212.
 const two_spellings = embed "two_spellings/"
 
-test "a ledger that has both spellings keeps two laboratories, until it's put right"
+test "a ledger with two spellings of a name keeps two laboratories, until it's put right"
     with scenarios {
   with_ledger(two_spellings, () => {
     expect output_of("scores") == """
@@ -174,7 +174,7 @@ test "a mistyped pilot shows in the scores, and README's commands put it right" 
   })
 }
 
-test "a pilot that was mistyped at the start can be put right too" with scenarios {
+test "a pilot that was mistyped at the start can be put right" with scenarios {
   mistyped = circulation[..2].map(command => command.replace("NPL", "NLP")) + circulation[2..8]
   after(mistyped, () => {
     for command in ["withdraw 2 --reason typo", "correct 1 --reason typo {start}", circulation[1]] {

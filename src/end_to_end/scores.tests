@@ -72,7 +72,8 @@ test "scores follow corrections, and earlier ones can be made again" with scenar
   })
 }
 
-test "a figure that's halfway between two roundings is printed as it always was" with scenarios {
+test "a figure that's halfway between two roundings is printed as earlier builds printed it"
+    with scenarios {
   after(
     [
       "start --artefact M-9 --unit g --pilot NPL --on 2018-11-27",

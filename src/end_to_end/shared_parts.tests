@@ -72,7 +72,8 @@ test "a new entry that clashes with a shared part names the entry in its way" wi
   })
 }
 
-test "so does a correction or a withdrawal" with scenarios {
+test "a correction or a withdrawal that clashes with a shared part names the entry in its way"
+    with scenarios {
   unmeasured: List<Text> = ["ship LNE --on 2020-04-12", "shared LNE --uncertainty 0.001"]
   after(traceable + unmeasured, () => {
     before = output_of("audit")
@@ -120,7 +121,8 @@ test "the status ends with the shared parts that stand" with scenarios {
   })
 }
 
-test "they're in entry order, even if the pilot's isn't first" with scenarios {
+test "the status lists shared parts in entry order, even if the pilot's isn't first"
+    with scenarios {
   after(
     [
       start,
@@ -201,7 +203,8 @@ test "a report shows what the pilot's standard adds" with scenarios {
   })
 }
 
-test "it shows how much of that cancels for a laboratory that shares it" with scenarios {
+test "a report shows how much of the standard's error cancels for a laboratory that shares it"
+    with scenarios {
   after(traceable, () => {
     expect output_of("report PTB").ends_with("""
       Entry 6, measured on 2020-04-11 (day 40.00)

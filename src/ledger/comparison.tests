@@ -42,7 +42,7 @@ test "a laboratory has one shared part at most" {
   expect comparison.share(5, other) fails :second_share("NPL", 4)
 }
 
-test "a participant can have one from the time that the artefact is shipped to it" {
+test "a participant can have a shared part from the time that the artefact is shipped to it" {
   var comparison = at_ptb()
   comparison.share(4, sharing("NPL", "0.04"))
   expect comparison.share(5, sharing("LNE", "0.04")) fails :not_on_route("LNE")
@@ -60,7 +60,7 @@ test "no participant shares more than the pilot has" {
 }
 
 // The result is 100.2 with an uncertainty of 0.1, so its own part has to be at least 1.002e-11.
-test "a result keeps enough of its own, whichever of the two comes first" {
+test "a result keeps a large enough own part, whether it or the shared part comes first" {
   (part, fits) = each(
     ("0.2", false),
     ("1e-1", false),

@@ -43,20 +43,24 @@ test "an own part may be exactly 1e-30 or 1e30, and nothing beyond" {
   expect not is_own_part_resolved(largest, Number("1e20"))
 }
 
-test "a part that's as large as the uncertainty leaves too little" {
+test "a shared part that's as large as the uncertainty leaves too small an own part" {
   expect not is_own_part_resolved(certified("0", "0.004"), Number(each("4e-3", "0.005", "1e30")))
 }
 
 type Nines = Int where 0 <= it <= 40
 type Decades = Int where -20 <= it <= 12
 
-test "floats only settle what fractions would" (exponent: Exponent, nines: Nines, above: Decades) {
+test "floats only accept an own part that fractions would" (
+  exponent: Exponent,
+  nines: Nines,
+  above: Decades,
+) {
   measurement = certified("{each("", "-")}1e{exponent + above}", "1e{exponent}")
   part = Number("0.{"9".repeat(nines)}5e{exponent}")
   expect leaves_own_part(measurement, part) == is_own_part_resolved(measurement, part)
 }
 
-test "floats don't overlook the upper limit, or a gap that's only rounding" {
+test "floats don't overlook an own part's upper limit, or a gap that's only rounding" {
   expect not leaves_own_part(certified("0", "1.00000000000000000001e30"), Number("1"))
 
   // This lies midway between 1 and the next float, and rounds down.

@@ -15,11 +15,11 @@ test "a name that reads differently is another laboratory" {
   expect known_as(other, route_through([])) == other
 }
 
-test "the first spelling is kept, even if it's the odd one" {
+test "a name's first spelling is kept, even if it's the odd one" {
   expect known_as("PTB", route_through(["PTB\u{200b}"])) == "PTB\u{200b}"
 }
 
-test "if the ledger already has two spellings, each still names its own" {
+test "if the ledger already has two spellings of a name, each still means its own laboratory" {
   lab: Lab = each("NMI A", "NMI\u{a0}A")
   expect known_as(lab, route_through(["NMI\u{a0}A"])) == lab
 }

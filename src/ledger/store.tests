@@ -89,7 +89,7 @@ test "the next write replaces a lost spare file, and keeps the entries" {
   expect load("book").history.entries == [first]
 }
 
-test "a repeat isn't refused as recorded, if the disk may yet lose the first try" {
+test "a second try isn't refused as recorded, if the disk may yet lose the first" {
   first = start()
 
   // It reaches a new block of the disk, which writing it again can't mend after a failed sync.
