@@ -3,6 +3,7 @@ pub module
 
 import drift/evaluation { Evaluation }
 import ledger/comparison { Comparison }
+import ledger/duplicates
 import ledger/facts { Change, Correction }
 import ledger/history { Refusal }
 import ledger/spelling { known_as }
@@ -30,7 +31,7 @@ pub fn run(folder: Path, command: Command) -> Text {
     :drift(viewing) =>
       view(folder, viewing, comparison => score_text.drift(Evaluation.of(comparison)))
     :scores(viewing) => view(folder, viewing, comparison => {
-      score_text.scores(Evaluation.of(comparison), comparison.duplicates())
+      score_text.scores(Evaluation.of(comparison), duplicates.among(comparison.results))
     })
     :report(lab, viewing) => view(folder, viewing, comparison => {
       report_text.report(known_as(lab_named(lab), comparison.route), comparison)

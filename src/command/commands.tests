@@ -7,7 +7,7 @@ import server/wal
 
 with Fs, Disk, FileInfo, FileControl = FakeDisk.new()
 
-// Writes a log as an earlier build could have, with no check for a result that's there already.
+// Writes a log as an earlier build could have, with no check for a duplicate.
 fn write_old_ledger(changes: [Change]) {
   io.make_folders("book")
   var log = wal.open_blocking("book", "entries", _ => true)
@@ -35,7 +35,7 @@ fn Sample.fact(self, entry: Int) -> Fact {
 
 type Fate = kept | withdrawn | corrected(Sample)
 
-test "the scores name every result that counts twice, and no other" (drawn: List<(Sample, Fate)>) {
+test "the scores name every duplicate, and no other result" (drawn: List<(Sample, Fate)>) {
   var changes: List<Change> = [
     :record(:start(start_at_npl())),
     :record(:result(measured("NPL", [2], "0"))),

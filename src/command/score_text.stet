@@ -2,7 +2,7 @@
 import unicode
 import drift/evaluation { Evaluation, Scored }
 import drift/fit { Estimate }
-import ledger/comparison { Duplicate }
+import ledger/duplicates { Duplicate }
 import ./figures { fixed, rounded, rounded_day, rounded_uncertainty }
 
 internal fn drift(evaluation: Evaluation) -> Text {

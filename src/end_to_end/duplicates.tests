@@ -3,30 +3,29 @@
 import server/scenarios
 import ../main { after, circulation, failure, last_repeat, output_of, run, start, with_ledger }
 
-test "a repeat that's retyped with other digits is refused, and fails nobody" with scenarios {
-  retyped_repeat = each(last_repeat("100.1"), last_repeat("100.100", "4e-3"))
+test "a duplicate that's typed with other digits is refused, and fails nobody" with scenarios {
+  duplicate = each(last_repeat("100.1"), last_repeat("100.100", "4e-3"))
   after(circulation[..8].map(command => command.replace("100.053", "100.056")), () => {
-    expect run(retyped_repeat) == failure(1, "entry 8 already says that")
+    expect run(duplicate) == failure(1, "entry 8 already says that")
     expect output_of("scores").contains("1.00  pass")
   })
 }
 
-test "a result's numbers can be rewritten, but never into a second copy of it" with scenarios {
+test "a result's numbers can be rewritten, but never into a duplicate" with scenarios {
   result = "result NPL --on 2020-03-02"
-  repeated = failure(1, "entry 2 already says that")
+  refused = failure(1, "entry 2 already says that")
   after([start], () => {
     expect output_of("{result} --value 100.100 --uncertainty 0.004")
       == "entry 2: NPL measured 100.100 (u = 0.004) on 2020-03-02\n"
-    expect run("{result} --value 100.1 --uncertainty 4e-3") == repeated
+    expect run("{result} --value 100.1 --uncertainty 4e-3") == refused
     expect output_of(
       "correct 2 --reason 'as certified' {result} --value 100.1000 --uncertainty 0.0040"
     )
       == "entry 3: corrects entry 2 (as certified): NPL measured 100.1000 (u = 0.0040) on 2020-03-02\n"
     expect output_of("{result} --value 100.10000000000000000001 --uncertainty 0.004")
       == "entry 4: NPL measured 100.10000000000000000001 (u = 0.004) on 2020-03-02\n"
-    expect run("correct 4 --reason rounded {result} --value 1.001e2 --uncertainty 0.004")
-      == repeated
-    expect run("{result} --value +100.100 --uncertainty 0.004") == repeated
+    expect run("correct 4 --reason rounded {result} --value 1.001e2 --uncertainty 0.004") == refused
+    expect run("{result} --value +100.100 --uncertainty 0.004") == refused
     expect output_of("{result} --value 100.1 --uncertainty 0.0041")
       == "entry 5: NPL measured 100.1 (u = 0.0041) on 2020-03-02\n"
   })
@@ -36,7 +35,7 @@ test "a result's numbers can be rewritten, but never into a second copy of it" w
 // with PTB's value as 100.056. Entry 9 says what entry 8 does, with 100.1 for 100.100.
 const retyped_pair = embed "retyped_pair/"
 
-test "a ledger that has a result twice gives the scores that it gave, and goes on" with scenarios {
+test "a ledger that has a duplicate gives the scores that it gave, and goes on" with scenarios {
   with_ledger(retyped_pair, () => {
     scores = """
       R-17, piloted by NPL, as of entry 9. Unit: ohm.
@@ -95,7 +94,7 @@ test "a duplicate or its original can be withdrawn, or corrected to something di
   })
 }
 
-test "a result that's already there twice is refused, by the lowest other entry" with scenarios {
+test "a result that already has a duplicate is refused, by the lowest other entry" with scenarios {
   with_ledger(retyped_pair, () => {
     for (command, entry) in [
       (last_repeat("100.1"), 8),

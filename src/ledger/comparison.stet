@@ -3,8 +3,7 @@ pub module
 
 import time { Date }
 import ./facts {
-  Dates, EntryNumber, ExactValue, Label, Lab, Measurement, Movement, Number, SharedPart, Sharing,
-  Start,
+  EntryNumber, Label, Lab, Measurement, Movement, Number, SharedPart, Sharing, Start,
 }
 import ./parts { is_below, leaves_own_part }
 import ./route { Route, Trip, with_arrival }
@@ -211,52 +210,6 @@ pub fn Comparison.check_has_no_share(self, sharing: Sharing) {
 }
 
 pub fn Comparison.shared_part(self, lab: Lab) -> Number? { @shares.get(lab)?.part }
-
-// A standing result that's the same as the one in an earlier entry, `first`.
-pub data Duplicate { entry: EntryNumber, first: EntryNumber }
-
-// Only an earlier build could record these.
-pub fn Comparison.duplicates(self) -> List<Duplicate> {
-  // No result that counts twice is left out.
-  claim every at, later in @results {
-    every earlier in @results[..at] {
-      if earlier.measurement.is_same_as(later.measurement) returns is_same and is_same {
-        any duplicate in result { duplicate.entry == later.entry }
-      }
-    }
-  }
-
-  var firsts = Map<ResultKey, EntryNumber>(), found = List<Duplicate>()
-  for done, reported in @results {
-    invariant every earlier in @results[..done] {
-      if key_of(earlier.measurement) returns known { firsts.has(known) }
-    }
-
-    invariant every at, later in @results[..done] {
-      every earlier in @results[..at] {
-        if earlier.measurement.is_same_as(later.measurement) returns is_same and is_same {
-          any duplicate in found { duplicate.entry == later.entry }
-        }
-      }
-    }
-
-    key = key_of(reported.measurement)
-    if firsts.get(key) is some(first) {
-      found.push(Duplicate { entry: reported.entry, first })
-    } else {
-      firsts[key] = reported.entry
-    }
-  }
-
-  found
-}
-
-data ResultKey { lab: Lab, dates: Dates, value: ExactValue, uncertainty: ExactValue }
-
-fn key_of(measurement: Measurement) -> ResultKey {
-  Measurement { lab, dates, value, uncertainty } = measurement
-  ResultKey { lab, dates, value: value.exact(), uncertainty: uncertainty.exact() }
-}
 
 // Leaves out the results and the shared part of every participant but `lab`.
 pub fn Comparison.with_results_for(self, lab: Lab) -> Comparison {

@@ -63,14 +63,6 @@ pub fn is_resolved(value: Number, uncertainty: Number) -> Bool {
   uncertainty.float() >= 1e-30 and uncertainty.float() >= least
 }
 
-// Whether two results differ in nothing but how their numbers are written, which `==` would count.
-pub fn Measurement.is_same_as(self, other: Measurement) -> Bool {
-  @lab == other.lab
-    and @dates == other.dates
-    and @value.exact() == other.value.exact()
-    and @uncertainty.exact() == other.uncertainty.exact()
-}
-
 // A standard uncertainty that comes from the pilot's standard.
 pub type SharedPart = Number where is_shared_part(it), "has to be from 1e-30 to 1e30"
 

@@ -4,10 +4,12 @@ pub module
 
 import time { Date }
 import ./comparison { Comparison, Reported }
+import ./duplicates
 import ./facts { Change, Correction, Entry, EntryNumber, Fact, Lab, Measurement, Sharing }
 import ./meaning {
-  Numbered, corrected, count_twice, has_exactly, has_share, itinerary_in, itinerary_of, last_word,
-  measurement_in, redirected, results_in, results_of, same_result, says_shared, standing_facts,
+  Numbered, corrected, are_duplicates, has_exactly, has_share, itinerary_in, itinerary_of,
+  last_word, measurement_in, redirected, results_in, results_of, same_result, says_shared,
+  standing_facts,
 }
 import ./parts { is_below }
 
@@ -81,12 +83,12 @@ pub spec fn fits(state: Comparison?, fact: Fact) -> Bool {
   }
 }
 
-pub spec fn is_repeat(state: Comparison?, fact: Fact) -> Bool {
+pub spec fn is_duplicate(state: Comparison?, fact: Fact) -> Bool {
   :result(measurement) = fact else return false
   any reported in results_of(state) { same_result(reported.measurement, measurement) }
 }
 
-pub spec fn is_verbatim_repeat(state: Comparison?, fact: Fact) -> Bool {
+pub spec fn is_verbatim_duplicate(state: Comparison?, fact: Fact) -> Bool {
   any reported in results_of(state) { fact == :result(reported.measurement) }
 }
 
@@ -108,17 +110,17 @@ pub fn History.append(edit self, entry: Entry) {
       == (entry.number == (old @entries).size + 1
         and has_begun_somewhere(fact, entry.recorded_at)
         and fits(old @comparison, fact)
-        and not is_repeat(old @comparison, fact))
+        and not is_duplicate(old @comparison, fact))
   }
 
   claim if succeeds and entry.change is :correct(correction) and correction.fact is some(fact) {
     has_begun_somewhere(fact, entry.recorded_at)
   }
 
-  // No result comes to count twice: if two are the same, both stood just like that before.
+  // No result becomes a duplicate: if two are the same, both stood just like that before.
   claim every one: EntryNumber {
     every other: EntryNumber {
-      if count_twice(@entries, one, other) {
+      if are_duplicates(@entries, one, other) {
         measurement_in(last_word(@entries, one)) == measurement_in(last_word(old @entries, one))
       }
     }
@@ -127,19 +129,29 @@ pub fn History.append(edit self, entry: Entry) {
   claim if succeeds { @entries == old @entries + [entry] }
   claim if fails { identical(self, old self) }
 
-  @check_counts_once(entry.change)
+  prove every number: EntryNumber {
+    if measurement_in(last_word(@entries, number)) is some(measurement) {
+      results_of(@comparison).has(Reported { entry: number, measurement })
+    }
+  } by {
+    if measurement_in(last_word(@entries, number)) is some(measurement) {
+      results_are_the_last_word(self, number, measurement)
+    }
+  }
+
+  @check_makes_no_duplicate(entry.change)
   @replay(entry)
 }
 
-// Adds an entry that was recorded earlier. An older ledger may have one result twice, with its
-// numbers written in two ways, and still has to open. So this only refuses a verbatim repeat.
+// Adds an entry that was recorded earlier. Unlike `append`, this only refuses a duplicate if it's
+// verbatim, since an older ledger may have the other kind.
 pub fn History.replay(edit self, entry: Entry) {
   claim if entry.change is :record(fact) {
     succeeds
       == (entry.number == (old @entries).size + 1
         and has_begun_somewhere(fact, entry.recorded_at)
         and fits(old @comparison, fact)
-        and not is_verbatim_repeat(old @comparison, fact))
+        and not is_verbatim_duplicate(old @comparison, fact))
   }
 
   claim if succeeds and entry.change is :correct(correction) and correction.fact is some(fact) {
@@ -191,46 +203,30 @@ pub fn History.as_of(self, last: EntryNumber) -> History {
   earlier
 }
 
-// A command may be run again after a crash, and a result that counted twice would bias the fit. The
-// route refuses a repeated movement by itself.
-fn History.check_counts_once(self, change: Change) {
-  claim if change is :record(fact) { fails == is_repeat(@comparison, fact) }
+// A command may be run again after a crash, so a new entry has to be kept from making a duplicate.
+fn History.check_makes_no_duplicate(self, change: Change) {
+  claim if change is :record(fact) { fails == is_duplicate(@comparison, fact) }
 
-  match change {
-    :record(:result(measurement)) => @check_has_no_copy(@next_number(), measurement)
-    :correct(Correction { entry, fact: some(:result(measurement)), .. }) => {
-      // `standing_after` refuses the rest, which name no standing result or change nothing.
-      if @standing.get(entry) is some(:result(was)) and was != measurement {
-        @check_has_no_copy(entry, measurement)
-      }
-    }
-    else => {}
-  }
-}
-
-// A result isn't a copy of its own entry, so a correction may just write its numbers another way.
-fn History.check_has_no_copy(self, own: EntryNumber, measurement: Measurement) {
-  claim if succeeds {
-    every number: EntryNumber {
-      if number != own and measurement_in(last_word(@entries, number)) is some(other) {
-        not same_result(other, measurement)
-      }
-    }
+  comparison = @comparison else return
+  original = match change {
+    :record(:result(measurement)) => duplicates.find(comparison.results, measurement, except: none)
+    // One that names no standing result, or changes nothing, is refused for that by `replay`.
+    :correct(Correction { entry, fact: some(:result(measurement)), .. })
+      if @standing.get(entry) is some(:result(was)) and was != measurement =>
+        duplicates.find(comparison.results, measurement, except: entry)
+    else => none
   }
 
-  for number, known in @standing {
-    if number != own and known is :result(other) and other.is_same_as(measurement) {
-      fail Refusal.already_recorded(number)
-    }
-  }
+  if original is some(number) { fail Refusal.already_recorded(number) }
 }
 
 fn History.check_is_not_verbatim(self, fact: Fact) {
-  claim fails == is_verbatim_repeat(@comparison, fact)
+  claim fails == is_verbatim_duplicate(@comparison, fact)
 
-  if fact is not :result(_) { return }
-  for number, known in @standing {
-    if known == fact { fail Refusal.already_recorded(number) }
+  comparison = @comparison else return
+  :result(measurement) = fact else return
+  if duplicates.find_verbatim(comparison.results, measurement) is some(number) {
+    fail Refusal.already_recorded(number)
   }
 }
 

@@ -48,7 +48,7 @@ test "a date has to have begun somewhere in the world" {
   history.record(fact, midnight_in_kiritimati)
 }
 
-test "a result isn't recorded twice" {
+test "a duplicate isn't recorded" {
   var history = started()
   history.record(:result(measured("NPL", [2])))
   expect history.record(:result(measured("NPL", [2]))) fails Refusal.already_recorded(2)
@@ -92,7 +92,7 @@ fn written_result(edit rng: Rng, value: Drawn, uncertainty: Drawn) -> Fact {
   })
 }
 
-test "a result is a repeat exactly when its numbers are equal, however they're written" (
+test "a result is a duplicate exactly when its numbers are equal, however they're written" (
   seed: u32,
 ) {
   var rng = random.new(seed), history = started()

@@ -99,14 +99,14 @@ pub spec fn measurement_in(fact: Fact?) -> Measurement? {
   if fact is some(:result(measurement)) { measurement } else { none }
 }
 
-// This doesn't use `Measurement.is_same_as`, so that a slip there is caught.
+// This doesn't use `duplicates.key_of`, so that a slip there is caught.
 pub spec fn same_result(one: Measurement, other: Measurement) -> Bool {
   (one.lab, one.dates, one.value.exact(), one.uncertainty.exact())
     == (other.lab, other.dates, other.value.exact(), other.uncertainty.exact())
 }
 
 // Whether two different entries both stand, and give the same result.
-pub spec fn count_twice(entries: [Entry], one: EntryNumber, other: EntryNumber) -> Bool {
+pub spec fn are_duplicates(entries: [Entry], one: EntryNumber, other: EntryNumber) -> Bool {
   first = measurement_in(last_word(entries, one)) else return false
   second = measurement_in(last_word(entries, other)) else return false
   one != other and same_result(first, second)

@@ -67,7 +67,7 @@ test "replay refuses an entry that breaks the rules, even if its checksum is rig
   )
 }
 
-test "replay refuses a result that's repeated verbatim, which no build has recorded" {
+test "replay refuses a verbatim duplicate, which no build has recorded" {
   _ = start()
   second = append("book", :record(:result(measured("NPL", [2]))))
   forge(Entry { ..second, number: 3 })
