@@ -6,7 +6,7 @@ import command/arguments { Arguments }
 import command/commands
 import command/report_text
 import drift/evaluation
-import ledger/history
+import ledger/refusal { Refusal }
 import ledger/store
 
 // A wrong command line exits with 2.
@@ -29,7 +29,7 @@ fn main() -> u8 {
   output = commands.run(given.ledger.path(), given.command) catch e {
     return match e {
       store.Refused(refusal) => report(refused, refusal.reason)
-      history.Refusal(refusal) => report(refused, "{refusal}")
+      Refusal(reason) => report(refused, "{reason}")
       evaluation.TooFewRepeats(reason) => report(refused, "{reason}")
       report_text.NoReport(reason) => report(refused, "{reason}")
       store.Trouble(trouble) => report(ledger_trouble, "{trouble}")

@@ -5,7 +5,7 @@ import drift/evaluation { Evaluation }
 import ledger/comparison { Comparison }
 import ledger/duplicates
 import ledger/facts { Change, Correction }
-import ledger/history { Refusal }
+import ledger/refusal { Refusal }
 import ledger/spelling { known_as }
 import ledger/store
 import ./arguments { Command, Viewing, lab_named }

@@ -6,6 +6,7 @@ import ./facts {
   EntryNumber, Label, Lab, Measurement, Movement, Number, SharedPart, Sharing, Start,
 }
 import ./parts { is_below, leaves_own_part }
+import ./refusal { Refusal }
 import ./route { Route, Trip, with_arrival }
 
 // A result, with the entry that first recorded it.
@@ -61,7 +62,6 @@ pub MeasuredLater is Shown {
 
 // Why a shared part, or a result, doesn't fit the rest. Each entry is the one that's in the way.
 pub type ShareConflict =
-  | already_said(entry: EntryNumber)
   | second_share(lab: Lab, entry: EntryNumber)
   | not_on_route(Lab)
   | pilot_has_none(Lab)
@@ -74,7 +74,6 @@ const own_part_rule = "a result's uncertainty has to be above its shared part, a
 pub ShareConflict is Shown {
   fn text(self) -> Text {
     match self {
-      :already_said(entry) => "entry {entry} already says that"
       :second_share(lab, entry) => "entry {entry} already gives {lab} a shared part"
       :not_on_route(lab) => "{lab} isn't the pilot, and no shipment goes to it"
       :pilot_has_none(lab) => "{lab} can't have a shared part while the pilot has none"
@@ -205,7 +204,7 @@ pub fn Comparison.share(edit self, entry: EntryNumber, sharing: Sharing) {
 
 pub fn Comparison.check_has_no_share(self, sharing: Sharing) {
   known = @shares.get(sharing.lab) else return
-  if known.part.exact() == sharing.part.exact() { fail ShareConflict.already_said(known.entry) }
+  if known.part.exact() == sharing.part.exact() { fail Refusal.already_recorded(known.entry) }
   fail ShareConflict.second_share(sharing.lab, known.entry)
 }
 

@@ -37,7 +37,7 @@ test "the artefact can't be shipped from under a result" {
 test "a laboratory has one shared part at most" {
   var comparison = at_ptb()
   comparison.share(4, sharing("NPL", "0.04"))
-  expect comparison.share(5, sharing("NPL", each("0.04", "4.0e-2"))) fails :already_said(4)
+  expect comparison.share(5, sharing("NPL", each("0.04", "4.0e-2"))) fails :already_recorded(4)
   other = sharing("NPL", each("0.05", "0.04000000000000000000001"))
   expect comparison.share(5, other) fails :second_share("NPL", 4)
 }

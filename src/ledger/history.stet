@@ -2,16 +2,16 @@
 // has to pass the same rules as a replayed one, and one more.
 pub module
 
-import time { Date }
 import ./comparison { Comparison, Reported }
 import ./duplicates
 import ./facts { Change, Correction, Entry, EntryNumber, Fact, Lab, Measurement, Sharing }
 import ./meaning {
-  Numbered, corrected, are_duplicates, has_exactly, has_share, itinerary_in, itinerary_of,
-  last_word, measurement_in, redirected, results_in, results_of, same_result, says_shared,
-  standing_facts,
+  Numbered, are_duplicates, corrected, fits, has_begun_somewhere, has_exactly, has_share,
+  is_duplicate, is_verbatim_duplicate, itinerary_in, itinerary_of, last_word, measurement_in,
+  redirected, results_in, results_of, says_shared, standing_facts,
 }
 import ./parts { is_below }
+import ./refusal { Refusal }
 
 // The facts as corrected, without those that were withdrawn, in the order first recorded.
 type Standing = Map<EntryNumber, Fact>
@@ -37,70 +37,9 @@ pub type History {
   // Recorded entries are never reordered or changed.
   claim every method { @entries.starts_with(old @entries) }
 
-pub type Refusal =
-  | out_of_sequence(expected: EntryNumber)
-  | in_future(Date)
-  | not_started
-  | already_started
-  | already_recorded(EntryNumber)
-  | no_such_entry(EntryNumber)
-  | is_correction(entry: EntryNumber, original: EntryNumber)
-  | withdrawn(EntryNumber)
-  | other_kind(entry: EntryNumber, kind: Text)
-  | would_break(entry: EntryNumber, reason: Text)
-
-pub Refusal is Shown {
-  fn text(self) -> Text {
-    match self {
-      :out_of_sequence(expected) => "the next entry has to be number {expected}"
-      :in_future(day) => "{day} is in the future"
-      :not_started => "the comparison hasn't been started"
-      :already_started => "the comparison has already been started"
-      :already_recorded(number) => "entry {number} already says that"
-      :no_such_entry(number) => "there's no entry {number}"
-      :is_correction(number, original) =>
-        "entry {number} is itself a correction, so name the original, entry {original}"
-      :withdrawn(number) => "entry {number} has been withdrawn"
-      :other_kind(number, kind) => "entry {number} is a {kind}, and has to stay one"
-      :would_break(number, reason) => "entry {number} would then be wrong: {reason}"
-    }
-  }
-}
-
 pub fn History.new() -> History { History {} }
 
 pub fn History.next_number(self) -> EntryNumber { @entries.size + 1 }
-
-// Whether the fact could come next in the comparison, which is none until it's started.
-pub spec fn fits(state: Comparison?, fact: Fact) -> Bool {
-  comparison = state else return fact is :start(_)
-  match fact {
-    :start(_) => false
-    :shipment(shipment) => comparison.can_ship(shipment)
-    :receipt(receipt) => comparison.route.can_arrive_at(receipt.lab, receipt.date)
-    :result(measurement) => comparison.can_accept(measurement)
-    :shared(sharing) => comparison.can_share(sharing)
-  }
-}
-
-pub spec fn is_duplicate(state: Comparison?, fact: Fact) -> Bool {
-  :result(measurement) = fact else return false
-  any reported in results_of(state) { same_result(reported.measurement, measurement) }
-}
-
-pub spec fn is_verbatim_duplicate(state: Comparison?, fact: Fact) -> Bool {
-  any reported in results_of(state) { fact == :result(reported.measurement) }
-}
-
-// This doesn't use `earliest_zone` or `Fact.dates`, so that a slip in either is caught.
-pub spec fn has_begun_somewhere(fact: Fact, now: Moment) -> Bool {
-  match fact {
-    :start(start) => start.date.start_of_day() <= now + 14h
-    :shipment(movement) | :receipt(movement) => movement.date.start_of_day() <= now + 14h
-    :result(measurement) => every day in measurement.dates { day.start_of_day() <= now + 14h }
-    :shared(_) => true
-  }
-}
 
 // Adds a new entry.
 pub fn History.append(edit self, entry: Entry) {

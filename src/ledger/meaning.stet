@@ -1,5 +1,5 @@
-// What a list of entries says, once its corrections are taken into account. This is only for
-// claims.
+// What a list of entries says, once its corrections are taken into account, and which facts may
+// come next. This is only for claims.
 pub module
 
 import ./comparison { Comparison, Reported, Share }
@@ -110,4 +110,35 @@ pub spec fn are_duplicates(entries: [Entry], one: EntryNumber, other: EntryNumbe
   first = measurement_in(last_word(entries, one)) else return false
   second = measurement_in(last_word(entries, other)) else return false
   one != other and same_result(first, second)
+}
+
+// Whether the fact could come next in the comparison, which is none until it's started.
+pub spec fn fits(state: Comparison?, fact: Fact) -> Bool {
+  comparison = state else return fact is :start(_)
+  match fact {
+    :start(_) => false
+    :shipment(shipment) => comparison.can_ship(shipment)
+    :receipt(receipt) => comparison.route.can_arrive_at(receipt.lab, receipt.date)
+    :result(measurement) => comparison.can_accept(measurement)
+    :shared(sharing) => comparison.can_share(sharing)
+  }
+}
+
+pub spec fn is_duplicate(state: Comparison?, fact: Fact) -> Bool {
+  :result(measurement) = fact else return false
+  any reported in results_of(state) { same_result(reported.measurement, measurement) }
+}
+
+pub spec fn is_verbatim_duplicate(state: Comparison?, fact: Fact) -> Bool {
+  any reported in results_of(state) { fact == :result(reported.measurement) }
+}
+
+// This doesn't use `earliest_zone` or `Fact.dates`, so that a slip in either is caught.
+pub spec fn has_begun_somewhere(fact: Fact, now: Moment) -> Bool {
+  match fact {
+    :start(start) => start.date.start_of_day() <= now + 14h
+    :shipment(movement) | :receipt(movement) => movement.date.start_of_day() <= now + 14h
+    :result(measurement) => every day in measurement.dates { day.start_of_day() <= now + 14h }
+    :shared(_) => true
+  }
 }
