@@ -104,6 +104,9 @@ pub fn Fact.dates(self) -> List<Date> {
   }
 }
 
+// The facts as corrected, without those that were withdrawn, in the order first recorded.
+internal type Standing = Map<EntryNumber, Fact>
+
 // Puts `fact` in place of what an earlier entry recorded, or withdraws that if there's no `fact`.
 pub data Correction { entry: EntryNumber, reason: Label, fact: Fact? }
 
