@@ -202,8 +202,10 @@ pub fn Comparison.share(edit self, entry: EntryNumber, sharing: Sharing) {
   @shares[lab] = Share { entry, part }
 }
 
-pub fn Comparison.check_has_no_share(self, sharing: Sharing) {
+// Refuses a second shared part for a laboratory. The one in entry `except` doesn't count.
+internal fn Comparison.check_has_no_share(self, sharing: Sharing, except: EntryNumber? = none) {
   known = @shares.get(sharing.lab) else return
+  if known.entry == except { return }
   if known.part.exact() == sharing.part.exact() { fail Refusal.already_recorded(known.entry) }
   fail ShareConflict.second_share(sharing.lab, known.entry)
 }

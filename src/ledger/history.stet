@@ -3,9 +3,9 @@
 pub module
 
 import ./assembly
+import ./checks
 import ./comparison { Comparison, Reported }
-import ./duplicates
-import ./facts { Change, Correction, Entry, EntryNumber, Fact, Lab, Measurement, Standing }
+import ./facts { Correction, Entry, EntryNumber, Fact, Lab, Measurement, Standing }
 import ./meaning {
   Numbered, are_duplicates, corrected, fits, has_begun_somewhere, has_exactly, has_share,
   is_duplicate, is_verbatim_duplicate, last_word, measurement_in, redirected, results_in,
@@ -76,7 +76,7 @@ pub fn History.append(edit self, entry: Entry) {
     }
   }
 
-  @check_makes_no_duplicate(entry.change)
+  checks.check_makes_no_duplicate(@comparison, @standing, entry.change)
   @replay(entry)
 }
 
@@ -108,8 +108,8 @@ pub fn History.replay(edit self, entry: Entry) {
   if entry.number != @next_number() { fail Refusal.out_of_sequence(@next_number()) }
   match entry.change {
     :record(fact) => {
-      @check_is_not_verbatim(fact)
-      check_has_happened(fact, entry.recorded_at)
+      checks.check_place_is_free(@comparison, fact, corrects: none)
+      checks.check_has_happened(fact, entry.recorded_at)
       assembly.apply(edit @comparison, entry.number, fact)
       spec before = @standing.entry_list()
       @standing[entry.number] = fact
@@ -118,7 +118,11 @@ pub fn History.replay(edit self, entry: Entry) {
     }
     :correct(correction) => {
       standing = @standing_after(correction)
-      if correction.fact is some(fact) { check_has_happened(fact, entry.recorded_at) }
+      if correction.fact is some(fact) {
+        checks.check_place_is_free(@comparison, fact, corrects: correction.entry)
+        checks.check_has_happened(fact, entry.recorded_at)
+      }
+
       @comparison = assembly.rebuild(standing)
       @standing = standing
     }
@@ -138,33 +142,6 @@ pub fn History.as_of(self, last: EntryNumber) -> History {
   }
 
   earlier
-}
-
-// A command may be run again after a crash, so a new entry has to be kept from making a duplicate.
-fn History.check_makes_no_duplicate(self, change: Change) {
-  claim if change is :record(fact) { fails == is_duplicate(@comparison, fact) }
-
-  comparison = @comparison else return
-  original = match change {
-    :record(:result(measurement)) => duplicates.find(comparison.results, measurement, except: none)
-    // One that names no standing result, or changes nothing, is refused for that by `replay`.
-    :correct(Correction { entry, fact: some(:result(measurement)), .. })
-      if @standing.get(entry) is some(:result(was)) and was != measurement =>
-        duplicates.find(comparison.results, measurement, except: entry)
-    else => none
-  }
-
-  if original is some(number) { fail Refusal.already_recorded(number) }
-}
-
-fn History.check_is_not_verbatim(self, fact: Fact) {
-  claim fails == is_verbatim_duplicate(@comparison, fact)
-
-  comparison = @comparison else return
-  :result(measurement) = fact else return
-  if duplicates.find_verbatim(comparison.results, measurement) is some(number) {
-    fail Refusal.already_recorded(number)
-  }
 }
 
 fn History.standing_after(self, correction: Correction) -> Standing {
@@ -199,13 +176,6 @@ fn History.standing_after(self, correction: Correction) -> Standing {
 
   if fact.kind() != was.kind() { fail Refusal.other_kind(number, was.kind()) }
   if fact == was { fail Refusal.already_recorded(number) }
-  @check_is_not_verbatim(fact)
-
-  // A rebuild would refuse this too, but might not name the entry that the laboratory already has.
-  if fact is :shared(sharing) and was is :shared(before) and sharing.lab != before.lab {
-    if @comparison is some(comparison) { comparison.check_has_no_share(sharing) }
-  }
-
   standing[number] = fact
   if fact is :shipment(shipment) { redirect_receipt(edit standing, number, shipment.lab) }
   standing
@@ -225,17 +195,6 @@ fn redirect_receipt(edit standing: Standing, shipment: EntryNumber, lab: Lab) {
       receipt.lab = lab
       return
     }
-  }
-}
-
-// The earliest time zone begins each day this long before UTC does.
-const earliest_zone = 14h
-
-fn check_has_happened(fact: Fact, now: Moment) {
-  claim succeeds == has_begun_somewhere(fact, now)
-
-  for day in fact.dates() {
-    if day.start_of_day() > now + earliest_zone { fail Refusal.in_future(day) }
   }
 }
 

@@ -133,7 +133,7 @@ pub spec fn is_verbatim_duplicate(state: Comparison?, fact: Fact) -> Bool {
   any reported in results_of(state) { fact == :result(reported.measurement) }
 }
 
-// This doesn't use `earliest_zone` or `Fact.dates`, so that a slip in either is caught.
+// This doesn't use `checks.earliest_zone` or `Fact.dates`, so that a slip in either is caught.
 pub spec fn has_begun_somewhere(fact: Fact, now: Moment) -> Bool {
   match fact {
     :start(start) => start.date.start_of_day() <= now + 14h
