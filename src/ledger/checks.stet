@@ -22,9 +22,8 @@ internal fn check_makes_no_duplicate(state: Comparison?, standing: Standing, cha
   if original is some(number) { fail Refusal.already_recorded(number) }
 }
 
-// Refuses a fact whose place another entry already has, and names that entry. A rebuild can't be
-// left to do it, since that blames whichever of the two comes later. `corrects` is the entry that
-// the fact replaces, if any.
+// Refuses a fact whose place another entry already has, and names that entry, which a rebuild
+// might not. `corrects` is the entry that the fact replaces, if any.
 internal fn check_place_is_free(state: Comparison?, fact: Fact, corrects: EntryNumber?) {
   claim if is_verbatim_duplicate(state, fact) { fails }
   claim if fails { is_verbatim_duplicate(state, fact) or not fits(state, fact) }

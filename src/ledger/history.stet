@@ -5,11 +5,11 @@ pub module
 import ./assembly
 import ./checks
 import ./comparison { Comparison, Reported }
-import ./facts { Correction, Entry, EntryNumber, Fact, Lab, Measurement, Standing }
+import ./corrections
+import ./facts { Entry, EntryNumber, Measurement, Standing }
 import ./meaning {
-  Numbered, are_duplicates, corrected, fits, has_begun_somewhere, has_exactly, has_share,
-  is_duplicate, is_verbatim_duplicate, last_word, measurement_in, redirected, results_in,
-  results_of, standing_facts,
+  Numbered, are_duplicates, fits, has_begun_somewhere, has_exactly, has_share, is_duplicate,
+  is_verbatim_duplicate, last_word, measurement_in, results_in, results_of, standing_facts,
 }
 import ./parts { is_below }
 import ./refusal { Refusal }
@@ -117,12 +117,13 @@ pub fn History.replay(edit self, entry: Entry) {
       prove has_exactly(@comparison, @standing.entry_list())
     }
     :correct(correction) => {
-      standing = @standing_after(correction)
+      corrections.check_target(@entries, @standing, correction)
       if correction.fact is some(fact) {
         checks.check_place_is_free(@comparison, fact, corrects: correction.entry)
         checks.check_has_happened(fact, entry.recorded_at)
       }
 
+      standing = corrections.standing_after(@standing, correction)
       @comparison = assembly.rebuild(standing)
       @standing = standing
     }
@@ -142,60 +143,6 @@ pub fn History.as_of(self, last: EntryNumber) -> History {
   }
 
   earlier
-}
-
-fn History.standing_after(self, correction: Correction) -> Standing {
-  claim if succeeds {
-    every number: EntryNumber {
-      measurement_in(result.get(number)) == measurement_in(
-        if number == correction.entry { correction.fact } else { @standing.get(number) }
-      )
-    }
-  }
-
-  claim if succeeds {
-    result.entry_list() == corrected(@standing.entry_list(), correction)
-  }
-
-  claim if succeeds {
-    every number, _ in result { @standing.has(number) }
-  }
-
-  number = correction.entry
-  if not (1 <= number <= @entries.size) { fail Refusal.no_such_entry(number) }
-  if @entries[number - 1].change is :correct(earlier) {
-    fail Refusal.is_correction(number, earlier.entry)
-  }
-
-  was = @standing.get(number) else fail Refusal.withdrawn(number)
-  var standing = copy @standing
-  fact = correction.fact else {
-    standing.retain((other, _) => other != number)
-    return standing
-  }
-
-  if fact.kind() != was.kind() { fail Refusal.other_kind(number, was.kind()) }
-  if fact == was { fail Refusal.already_recorded(number) }
-  standing[number] = fact
-  if fact is :shipment(shipment) { redirect_receipt(edit standing, number, shipment.lab) }
-  standing
-}
-
-// A shipment and its receipt have to name the same laboratory, so neither name could be corrected
-// alone. The receipt follows the shipment.
-fn redirect_receipt(edit standing: Standing, shipment: EntryNumber, lab: Lab) {
-  claim standing.entry_list() == redirected((old standing).entry_list(), shipment, lab)
-  claim every number, _ in standing { (old standing).has(number) }
-  claim every number: EntryNumber {
-    measurement_in(standing.get(number)) == measurement_in((old standing).get(number))
-  }
-
-  for number, edit fact in standing {
-    if number > shipment and edit fact is :receipt(receipt) {
-      receipt.lab = lab
-      return
-    }
-  }
 }
 
 // No result is lost, none is made up, and none outlives its correction or withdrawal.

@@ -1,5 +1,5 @@
 import random { Rng }
-import ./facts { Change, Movement, Number, Start }
+import ./facts { Change, Correction, Fact, Lab, Movement, Number, Start }
 import ./samples { march, measured, sharing, start_at_npl }
 
 fn History.record(edit self, fact: Fact, at: Moment = march(31).start_of_day()) {
