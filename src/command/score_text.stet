@@ -24,7 +24,7 @@ internal fn describe_line(evaluation: Evaluation) -> Text {
   line = evaluation.line
   scatter = match line.birge_ratio {
     none => "unknown, with only two results"
-    some(ratio) if evaluation.widening is not none =>
+    some(ratio) if evaluation.is_widened =>
       "Birge ratio {fixed(ratio, 2)}, which has widened both uncertainties"
     some(ratio) => "Birge ratio {fixed(ratio, 2)}"
   }
@@ -72,7 +72,7 @@ internal fn scores(evaluation: Evaluation, duplicates: [Duplicate]) -> Text {
 // What the verdicts rest on that their table doesn't show.
 fn cautions(evaluation: Evaluation, duplicates: [Duplicate]) -> Text {
   var text = ""
-  if evaluation.widening is some(ratio) {
+  if evaluation.is_widened and evaluation.line.birge_ratio is some(ratio) {
     text += "The pilot's results scatter with a Birge ratio of {fixed(ratio, 2)}, which has widened every U.\n"
   }
 

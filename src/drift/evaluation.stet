@@ -23,9 +23,9 @@ pub type Evaluation {
   origin: MeanDate,  // the fit's day 0, which needn't be `began`
   pub readonly pilots_part: Number?,
   pub readonly line: Line,
-  // The Birge ratio, if it has widened the line's uncertainties. That's decided exactly, since a
-  // verdict can rest on a ratio that a float can't tell from 1.
-  pub readonly widening: F64?,
+  // Whether the Birge ratio is above 1, and so has widened the line's uncertainties. That's decided
+  // exactly, since a verdict can rest on a ratio that a float can't tell from 1.
+  pub readonly is_widened: Bool,
   pub readonly repeats: List<Reported>,
   pub readonly scored: List<Scored>,
 }
@@ -106,7 +106,6 @@ pub fn Evaluation.of(comparison: Comparison) -> Evaluation {
   origin = origin_for(repeats, pilots_part, began)
   line = line_through(repeats, pilots_part, origin) else fail TooFewRepeats {}
   exact_line = ExactLine.fit(repeats, pilots_part)
-  widening = if exact_line.is_widened { line.birge_ratio } else { none }
 
   // The closure is kept from the route, so that a report can be proved not to depend on it.
   shares = comparison.shares
@@ -118,7 +117,15 @@ pub fn Evaluation.of(comparison: Comparison) -> Evaluation {
     Scored { reported, shared_part, score, passes }
   })
 
-  Evaluation { began, origin, pilots_part, line, widening, repeats, scored }
+  Evaluation {
+    began,
+    origin,
+    pilots_part,
+    line,
+    is_widened: exact_line.is_widened,
+    repeats,
+    scored,
+  }
 }
 
 fn line_through(repeats: [Reported], pilots_part: Number?, origin: MeanDate) -> Line? {

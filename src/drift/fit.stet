@@ -46,14 +46,14 @@ pub fn Line.fit(points: [Point]) -> Line? {
   }
 
   // Excess scatter makes the line less certain, but a lucky lack of it doesn't make it more so.
-  widening = if birge_ratio is some(ratio) and ratio > 1.0 { ratio } else { 1.0 }
+  scatter_factor = if birge_ratio is some(ratio) and ratio > 1.0 { ratio } else { 1.0 }
   Line {
     center: origin.day + mean_day,
     level: Estimate {
       value: origin.value + mean_value,
-      uncertainty: widening / total_weight.sqrt(),
+      uncertainty: scatter_factor / total_weight.sqrt(),
     },
-    slope: Estimate { value: slope, uncertainty: widening / spread.sqrt() },
+    slope: Estimate { value: slope, uncertainty: scatter_factor / spread.sqrt() },
     birge_ratio,
   }
 }
