@@ -30,7 +30,7 @@ pub type Command =
   | report(lab: Label, Viewing)  // write one participant's report
   | audit  // replay the ledger, and print every entry
 
-pub type Replacement =
+pub type Recording =
   | start(Starting)                // correct the start
   | ship(lab: Label, Moving)       // correct a shipment
   | receive(lab: Label, Moving)    // correct a receipt
@@ -62,7 +62,7 @@ pub data Declaring {
 
 pub data Correcting {
   reason: Label,  // why the entry was wrong
-  replacement: Replacement,
+  replacement: Recording,
 }
 
 pub data Withdrawing {
@@ -91,33 +91,16 @@ pub Viewing is cli.Cli { as_of as "--as-of ENTRY" }
 // A new name is kept in capitals. One that the ledger already has is matched in ledger/spelling.
 internal fn lab_named(typed: Label) -> Lab { unicode.upper(unicode.name_key(typed)) }
 
-internal fn Starting.fact(self) -> Fact {
-  :start(Start { artefact: @artefact, unit: @unit, pilot: lab_named(@pilot), date: @on })
-}
-
-internal fn Moving.movement(self, lab: Label) -> Movement {
-  Movement { lab: lab_named(lab), date: @on }
-}
-
-internal fn Measuring.fact(self, lab: Label) -> Fact {
-  :result(Measurement {
-    lab: lab_named(lab),
-    dates: @on.sorted(),
-    value: @value,
-    uncertainty: @uncertainty,
-  })
-}
-
-internal fn Declaring.fact(self, lab: Label) -> Fact {
-  :shared(Sharing { lab: lab_named(lab), part: @uncertainty })
-}
-
-internal fn Replacement.fact(self) -> Fact {
+// The five commands that give a fact come here, whether they stand alone or follow `correct`.
+// They're declared in both places only because --help describes them differently.
+internal fn Recording.fact(self) -> Fact {
   match self {
-    :start(starting) => starting.fact()
-    :ship(lab, moving) => :shipment(moving.movement(lab))
-    :receive(lab, moving) => :receipt(moving.movement(lab))
-    :result(lab, measuring) => measuring.fact(lab)
-    :shared(lab, declaring) => declaring.fact(lab)
+    :start(Starting { artefact, unit, pilot, on }) =>
+      :start(Start { artefact, unit, pilot: lab_named(pilot), date: on })
+    :ship(lab, moving) => :shipment(Movement { lab: lab_named(lab), date: moving.on })
+    :receive(lab, moving) => :receipt(Movement { lab: lab_named(lab), date: moving.on })
+    :result(lab, Measuring { on, value, uncertainty }) =>
+      :result(Measurement { lab: lab_named(lab), dates: on.sorted(), value, uncertainty })
+    :shared(lab, declaring) => :shared(Sharing { lab: lab_named(lab), part: declaring.uncertainty })
   }
 }

@@ -8,7 +8,7 @@ import ledger/facts { Change, Correction }
 import ledger/refusal { Refusal }
 import ledger/spelling { known_as }
 import ledger/store
-import ./arguments { Command, Viewing, lab_named }
+import ./arguments { Command, Recording, Viewing, lab_named }
 import ./entry_text
 import ./report_text
 import ./score_text
@@ -16,17 +16,17 @@ import ./status_text
 
 pub fn run(folder: Path, command: Command) -> Text {
   match command {
-    :start(starting) => record(folder, :record(starting.fact()))
-    :ship(lab, moving) => record(folder, :record(:shipment(moving.movement(lab))))
-    :receive(lab, moving) => record(folder, :record(:receipt(moving.movement(lab))))
-    :result(lab, measuring) => record(folder, :record(measuring.fact(lab)))
-    :shared(lab, declaring) => record(folder, :record(declaring.fact(lab)))
+    :start(starting) => record(folder, :start(starting))
+    :ship(lab, moving) => record(folder, :ship(lab, moving))
+    :receive(lab, moving) => record(folder, :receive(lab, moving))
+    :result(lab, measuring) => record(folder, :result(lab, measuring))
+    :shared(lab, declaring) => record(folder, :shared(lab, declaring))
     :correct(entry, correcting) => {
       fact = correcting.replacement.fact()
-      record(folder, :correct(Correction { entry, reason: correcting.reason, fact }))
+      append(folder, :correct(Correction { entry, reason: correcting.reason, fact }))
     }
     :withdraw(entry, withdrawing) =>
-      record(folder, :correct(Correction { entry, reason: withdrawing.reason, fact: none }))
+      append(folder, :correct(Correction { entry, reason: withdrawing.reason, fact: none }))
     :status(viewing) => view(folder, viewing, comparison => status_text.status(comparison))
     :drift(viewing) =>
       view(folder, viewing, comparison => score_text.drift(Evaluation.of(comparison)))
@@ -40,7 +40,9 @@ pub fn run(folder: Path, command: Command) -> Text {
   }
 }
 
-fn record(folder: Path, change: Change) -> Text {
+fn record(folder: Path, recording: Recording) -> Text { append(folder, :record(recording.fact())) }
+
+fn append(folder: Path, change: Change) -> Text {
   entry_text.confirmation(store.append(folder, change))
 }
 
