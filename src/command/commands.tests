@@ -1,22 +1,9 @@
-import io
-import json
 import system { FakeDisk }
 import ledger/facts { Entry, Fact, Movement, Measurement, Number }
 import ledger/samples { march, measured, start_at_npl }
-import server/wal
+import ledger/store { forge }
 
 with Fs, Disk, FileInfo, FileControl = FakeDisk.new()
-
-// Writes a log as an earlier build could have, with no check for a duplicate.
-fn write_old_ledger(changes: [Change]) {
-  io.make_folders("book")
-  var log = wal.open_blocking("book", "entries", _ => true)
-  for at, change in changes {
-    log.append(json.encode(Entry { number: at + 1, recorded_at: Clock.now(), change }))
-  }
-
-  wal.ended(log)
-}
 
 // Two of these give the same result exactly when they're equal.
 data Sample { is_pilots: Bool, has_two_dates: Bool, is_zero: Bool, is_precise: Bool }
@@ -64,7 +51,12 @@ test "the scores name every duplicate, and no other result" (drawn: List<(Sample
     standing.push((entry, sample))
   }
 
-  write_old_ledger(changes)
+  forge(List.filled_by(changes.size, at => Entry {
+    number: at + 1,
+    recorded_at: Clock.now(),
+    change: changes[at],
+  }))
+
   scores = run("book", :scores(Viewing { as_of: none }))
   parts = scores.split_text("\n\n").list()
   expect parts[2..].join("\n\n") == expected.join("")

@@ -1,6 +1,5 @@
 import ledger/facts { Lab, Movement, Number, Sharing, Start }
-
-fn march(day: Int) -> Date { Date.of(2026, 3, day) else panic("March has no day {day}") }
+import ledger/samples { march }
 
 fn Comparison.measure(edit self, lab: Lab, days: [Int], value: Str, uncertainty: Str = "0.01") {
   @accept(@results.size + 1, Measurement {

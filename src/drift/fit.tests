@@ -2,7 +2,7 @@ fn point(day: F64, value: F64, uncertainty: F64 = 1.0) -> Point {
   Point { day, value, uncertainty }
 }
 
-fn fitted(points: [Point]) -> Line { Line.fit(points) else panic("these points fix a line") }
+pub fn fitted(points: [Point]) -> Line { Line.fit(points) else panic("these points fix a line") }
 
 fn Estimate.is_near(self, value: F64, uncertainty: F64) -> Bool {
   (@value - value).abs() <= 1e-12 and (@uncertainty - uncertainty).abs() <= 1e-12

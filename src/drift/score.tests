@@ -1,4 +1,4 @@
-fn fitted(points: [Point]) -> Line { Line.fit(points) else panic("these points fix a line") }
+import ./fit { fitted }
 
 fn is_close(a: F64, b: F64) -> Bool { (a - b).abs() <= 1e-9 * (1.0 + b.abs()) }
 

@@ -1,4 +1,4 @@
-// Values that the tests in this folder share.
+// Values that several tests share, here and in other folders.
 import time { Date }
 import ./facts { Lab, Measurement, Number, Sharing, Start }
 

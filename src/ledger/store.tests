@@ -8,10 +8,11 @@ with Fs, Disk, FileInfo, FileControl = FakeDisk.new()
 
 fn start() -> Entry { append("book", :record(:start(start_at_npl()))) }
 
-// Adds an entry to the log without asking the rules.
-fn forge(entry: Entry) {
+// Adds entries to the log without asking the rules, as an earlier build or a forger could have.
+pub fn forge(entries: [Entry]) {
+  io.make_folders("book")
   var log = wal.open_blocking("book", log_name, _ => true)
-  log.append(json.encode(entry))
+  for entry in entries { log.append(json.encode(entry)) }
   wal.ended(log)
 }
 
@@ -34,7 +35,7 @@ test "replay judges a date by when it was recorded, and not by today's clock" {
     change: :record(:result(measured("NPL", [9]))),
   }
 
-  forge(early)
+  forge([early])
   expect load("book") fails Trouble.bad_entry(2, "2026-03-09 is in the future")
 }
 
@@ -60,7 +61,7 @@ test "every entry reads back as it was written" (entry: Entry) {
 test "replay refuses an entry that breaks the rules, even if its checksum is right" {
   first = start()
   forged = Entry { ..first, number: 2, change: :record(:result(measured("PTB", [3]))) }
-  forge(forged)
+  forge([forged])
   expect load("book") fails Trouble.bad_entry(
     2,
     "PTB didn't hold the artefact on 2026-03-03, when it was at NPL",
@@ -70,7 +71,7 @@ test "replay refuses an entry that breaks the rules, even if its checksum is rig
 test "replay refuses a verbatim duplicate, which no build has recorded" {
   _ = start()
   second = append("book", :record(:result(measured("NPL", [2]))))
-  forge(Entry { ..second, number: 3 })
+  forge([Entry { ..second, number: 3 }])
   expect load("book") fails Trouble.bad_entry(3, "entry 2 already says that")
 }
 
