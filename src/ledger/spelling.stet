@@ -23,7 +23,12 @@ pub fn known_as(lab: Lab, route: Route) -> Lab {
   alike.first_where(name => close_reading(name) == closest) else alike.first() else lab
 }
 
-// Takes a minus sign for a dash too, and a curly apostrophe for a straight one.
+// Two names mean one laboratory if they have the same reading. Beyond what `close_reading` does, it
+// takes a minus sign for a dash, and a curly apostrophe for a straight one.
+//
+// The two are separate because earlier builds matched by `close_reading` alone, and so a ledger may
+// have two laboratories that differ only in those signs. `close_reading` still tells them apart, so
+// that a name that reached one of them then reaches the same one now.
 fn reading(name: Str) -> Text {
   close_reading(name)
     .replace("\u{2212}", "-")
