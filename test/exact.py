@@ -12,18 +12,38 @@ BEGAN = datetime.date(2019, 1, 1)
 getcontext().prec = 80
 
 
-def run(book, command):
-    words = [os.environ["PROGRAM"], book, *command.split()]
-    return subprocess.run(words, check=True, capture_output=True, text=True).stdout
-
-
-def score_rows(book):
-    table = run(book, "scores").split("\n\n")[1]
-    return [line.split() for line in table.splitlines()[1:]]
-
-
 def date(day):
     return BEGAN + datetime.timedelta(days=day)
+
+
+class Book:
+    """A ledger that's kept by the built program. Days are counted from BEGAN."""
+
+    def __init__(self, name, start_day=0):
+        self.name = name
+        self.run(f"start --artefact A --unit kg --pilot PILOT --on {date(start_day)}")
+
+    def run(self, command):
+        words = [os.environ["PROGRAM"], self.name, *command.split()]
+        return subprocess.run(words, check=True, capture_output=True, text=True).stdout
+
+    def trip(self, lab, shipped, received):
+        self.run(f"ship {lab} --on {date(shipped)}")
+        self.run(f"receive {lab} --on {date(received)}")
+
+    def result(self, lab, days, value, uncertainty):
+        """Records a result, and returns its mean day and its value as fractions."""
+        dates = " ".join(f"--on {date(day)}" for day in days)
+        self.run(f"result {lab} {dates} --value {value} --uncertainty {uncertainty}")
+        return mean(days), Fraction(value)
+
+    def score_rows(self):
+        table = self.run("scores").split("\n\n")[1]
+        return [line.split() for line in table.splitlines()[1:]]
+
+
+def mean(days):
+    return Fraction(sum(days), len(days))
 
 
 def exact_drift(repeats, day):
@@ -53,13 +73,13 @@ def value_with_en(en, repeats, day, beside_fit):
     return decimal(drift) + Decimal(en) * 2 * decimal(beside_fit + variance).sqrt()
 
 
-def check(book, nominal, least_uncertainty, decades, shared=None):
-    rng = random.Random(book)
+def check(name, nominal, least_uncertainty, decades, shared=None):
+    rng, book = random.Random(name), Book(name)
     parts = {lab: Decimal(part) for lab, part in (shared or {}).items()}
 
     def declare(lab):
         if lab in parts:
-            run(book, f"shared {lab} --uncertainty {parts[lab]}")
+            book.run(f"shared {lab} --uncertainty {parts[lab]}")
 
     def certify(lab, own):
         """Returns a whole uncertainty with about that own part, and its variance beside the fit's."""
@@ -74,31 +94,24 @@ def check(book, nominal, least_uncertainty, decades, shared=None):
         value = Decimal(nominal) + Decimal(least_uncertainty) * arrived / 10
         value += uncertainty * rng.randint(-200, 200) / 100
         uncertainty, variance = certify(lab, uncertainty)
-        dates = " ".join(f"--on {date(day)}" for day in days)
-        run(book, f"result {lab} {dates} --value {value} --uncertainty {uncertainty}")
-        return Fraction(sum(days), len(days)), Fraction(value), variance
+        return *book.result(lab, days, value, uncertainty), variance
 
-    def move(lab, day):
-        run(book, f"ship {lab} --on {date(day - 5)}")
-        run(book, f"receive {lab} --on {date(day)}")
-
-    run(book, f"start --artefact A --unit kg --pilot PILOT --on {BEGAN}")
     declare("PILOT")
     repeats, results = [measure("PILOT", 0)], []
     for trip in range(5):
-        move(f"LAB{trip}", 60 * trip + 30)
+        book.trip(f"LAB{trip}", 60 * trip + 25, 60 * trip + 30)
         results.append(measure(f"LAB{trip}", 60 * trip + 30))
         declare(f"LAB{trip}")
-        move("PILOT", 60 * trip + 60)
+        book.trip("PILOT", 60 * trip + 55, 60 * trip + 60)
         repeats.append(measure("PILOT", 60 * trip + 60))
 
-    rows = score_rows(book)
+    rows = book.score_rows()
     assert len(rows) == len(results), rows
     for row, result in zip(rows, results):
         # En is printed to two places, and the rounding of floats may move it by 0.002.
         expected = exact_en(repeats, *result)
-        assert abs(float(row[7]) - expected) <= 0.007, (book, row, expected)
-        assert run(book, f"report {row[1]}").count(f"En         {row[7]}, ") == 1
+        assert abs(float(row[7]) - expected) <= 0.007, (name, row, expected)
+        assert book.run(f"report {row[1]}").count(f"En         {row[7]}, ") == 1
 
     # However close a result is to the limit, its verdict says which side it's on.
     inside, outside = "0." + "9" * 20, "1." + "0" * 19 + "1"
@@ -108,20 +121,18 @@ def check(book, nominal, least_uncertainty, decades, shared=None):
     uncertainty, beside_fit = certify("LAB0", own)
     for en in ens:
         value = value_with_en(en, repeats, 35, beside_fit)
-        run(book, f"result LAB0 --on {date(35)} --value {value} --uncertainty {uncertainty}")
+        book.result("LAB0", [35], value, uncertainty)
 
-    verdicts = [row[8] for row in score_rows(book)[-len(ens) :]]
-    assert verdicts == ["pass"] * 6 + ["FAIL"] * 6, (book, verdicts)
+    verdicts = [row[8] for row in book.score_rows()[-len(ens) :]]
+    assert verdicts == ["pass"] * 6 + ["FAIL"] * 6, (name, verdicts)
 
 
-def check_steep(book, most_dates, has_early_repeat):
+def check_steep(name, most_dates, has_early_repeat):
     """The drift passes through 0 among the results, and each uncertainty is near its limit."""
-    rng = random.Random(book)
+    rng, book = random.Random(name), Book(name, start_day=-700_000)
 
-    def record(lab, days, value, uncertainty):
-        dates = " ".join(f"--on {date(day)}" for day in days)
-        run(book, f"result {lab} {dates} --value {value} --uncertainty {uncertainty}")
-        return Fraction(sum(days), len(days)), Fraction(value), Fraction(uncertainty) ** 2
+    def repeat(days, value, uncertainty):
+        return *book.result("PILOT", days, value, uncertainty), Fraction(uncertainty) ** 2
 
     def on_the_drift(days):
         value = 3 * Decimal(sum(days)) / len(days) - 4
@@ -131,26 +142,23 @@ def check_steep(book, most_dates, has_early_repeat):
     def some_of(days):
         return [rng.choice(days) for _ in range(rng.randint(3, most_dates))]
 
-    run(book, f"start --artefact A --unit kg --pilot PILOT --on {date(-700_000)}")
-    for lab, day in [("LAB", 0), ("PILOT", 2)]:
-        run(book, f"ship {lab} --on {date(day)}")
-        run(book, f"receive {lab} --on {date(day)}")
-
-    repeats = [record("PILOT", [-700_000], "0", "1e9")] if has_early_repeat else []
+    book.trip("LAB", 0, 0)
+    book.trip("PILOT", 2, 2)
+    repeats = [repeat([-700_000], "0", "1e9")] if has_early_repeat else []
     for days in [[0, 0, 4], some_of([0, 3]), some_of([3, 4]), [9]]:
-        repeats.append(record("PILOT", *on_the_drift(days)))
+        repeats.append(repeat(*on_the_drift(days)))
 
     ens = []
     for days in [[1, 1, 2], some_of([1, 1, 2]) + [1, 2, 2, 2], [2]]:
         _, _, uncertainty = on_the_drift(days)
         for en in ["0.8", "-0." + "9" * 12, "1." + "0" * 11 + "1", "-1.2"]:
-            day = Fraction(sum(days), len(days))
-            record("LAB", days, value_with_en(en, repeats, day, Fraction(uncertainty) ** 2), uncertainty)
+            value = value_with_en(en, repeats, mean(days), Fraction(uncertainty) ** 2)
+            book.result("LAB", days, value, uncertainty)
             ens.append(Fraction(en))
 
-    for row, en in zip(score_rows(book), ens, strict=True):
-        assert abs(Fraction(row[7]) - en) <= 0.007, (book, row, en)
-        assert row[8] == ("pass" if abs(en) <= 1 else "FAIL"), (book, row, en)
+    for row, en in zip(book.score_rows(), ens, strict=True):
+        assert abs(Fraction(row[7]) - en) <= 0.007, (name, row, en)
+        assert row[8] == ("pass" if abs(en) <= 1 else "FAIL"), (name, row, en)
 
 
 check("ordinary", "10000.012", "0.0004", decades=1)
