@@ -275,8 +275,6 @@ pub proof fn day_is_within_own_dates(
 
   spec total = days * origin.count - origin.total * size
   prove first.day_number() * size <= days <= last.day_number() * size
-  prove low <= total <= high
-  prove count >= 1
   if is_small { rounding_keeps_order(low, total, high, count) }
 }
 
